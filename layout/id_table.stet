@@ -1,0 +1,54 @@
+// A hash table of ids, whose keys are kept elsewhere. It has no removal, because a collection
+// builds a new table for the survivors.
+
+const no_id: u32 = 0xffff_ffff
+const min_buckets = 4
+
+// Keeping the hash lets the table grow, and skip most wrong ids, without reading any key.
+type Bucket { hash: u32 = 0, id: u32 = no_id }
+
+// The number of buckets is a power of two, and at most half of them are used.
+pub type IdTable { buckets: List<Bucket>, size: Size }
+
+pub fn IdTable.new() -> IdTable {
+  IdTable { buckets: List.filled(min_buckets, Bucket {}), size: 0 }
+}
+
+// Returns the id that was added with this hash and has the key that the caller is looking for.
+pub fn IdTable.find(self, hash: u32, has_key: fn(u32) -> Bool) -> u32? {
+  mask = @buckets.size - 1
+  var at = Int(hash) & mask
+  loop {
+    bucket = @buckets[at]
+    if bucket.id == no_id { return none }
+    if bucket.hash == hash and has_key(bucket.id) { return bucket.id }
+    at = (at + 1) & mask
+  }
+}
+
+// Adds an id whose key isn't in the table yet.
+pub fn IdTable.add(edit self, hash: u32, id: u32) {
+  require id != no_id
+
+  if 2 * @size == @buckets.size { @grow() }
+  place(edit @buckets, Bucket { hash, id })
+  @size += 1
+}
+
+pub fn IdTable.bytes(self) -> Int { 8 * @buckets.size }
+
+fn IdTable.grow(edit self) {
+  var larger = List.filled(2 * @buckets.size, Bucket {})
+  for bucket in @buckets {
+    if bucket.id != no_id { place(edit larger, bucket) }
+  }
+
+  @buckets = larger
+}
+
+fn place(edit buckets: [Bucket], bucket: Bucket) {
+  mask = buckets.size - 1
+  var at = Int(bucket.hash) & mask
+  while buckets[at].id != no_id { at = (at + 1) & mask }
+  buckets[at] = bucket
+}

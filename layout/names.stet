@@ -1,0 +1,54 @@
+// Property names, each stored once, so that shapes and lists can hold and compare small ids.
+import siphash
+import splitmix
+import ./id_table { IdTable }
+
+pub type NameId = distinct u32
+
+// Where a name is in the shared text.
+type Spelling { start: Size, size: u32, hash: u32 }
+
+pub type Names { key: [u8; 16], text: Text, spellings: List<Spelling>, ids: IdTable }
+
+// Scripts choose the names, so they're hashed with a key that the seed keeps unpredictable.
+pub fn Names.new(seed: u64) -> Names {
+  var key = [u8(0); 16], state = seed
+  key.store_le64(0, splitmix.next(edit state))
+  key.store_le64(8, splitmix.next(edit state))
+  Names.with_key(key)
+}
+
+fn Names.with_key(key: [u8; 16]) -> Names {
+  Names { key, text: "", spellings: [], ids: IdTable.new() }
+}
+
+pub fn Names.count(self) -> Size { @spellings.size }
+
+pub fn Names.bytes(self) -> Int { @text.size + 16 * @spellings.size + @ids.bytes() }
+
+pub fn Names.spelling(self, id: NameId) -> Str {
+  spelling = @spellings[Int(id)]
+  @text[spelling.start..spelling.start + spelling.size]
+}
+
+pub fn Names.find(self, name: Str) -> NameId? { @find_hashed(name, @hash(name)) }
+
+// Returns the name's id, adding the name if it's new.
+pub fn Names.intern(edit self, name: Str) -> NameId {
+  hash = @hash(name)
+  @find_hashed(name, hash) else { @add(name, hash) }
+}
+
+fn Names.hash(self, name: Str) -> u32 { u32.wrap(siphash.siphash13(@key, 0, name)) }
+
+fn Names.find_hashed(self, name: Str, hash: u32) -> NameId? {
+  NameId(try @ids.find(hash, id => @spelling(NameId(id)) == name))
+}
+
+fn Names.add(edit self, name: Str, hash: u32) -> NameId {
+  id = u32(@spellings.size)
+  @spellings.push(Spelling { start: @text.size, size: u32(name.size), hash })
+  @text.add(name)
+  @ids.add(hash, id)
+  NameId(id)
+}
