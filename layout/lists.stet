@@ -1,0 +1,123 @@
+// The property lists that shapes share. A shape with n properties uses the first n names of its
+// list, and a name's position there is the slot where an object keeps its value.
+import splitmix
+import ./names { NameId }
+
+pub type ListId = distinct u32
+
+const min_capacity = 4
+
+// A list with room for more names than this has a hash index, as that's quicker than a scan.
+const max_scanned = 8
+
+const no_slot: u32 = 0xffff_ffff
+
+// A list's part of `words`: room for `capacity` names, followed by its index if it has one. Each
+// bucket of the index holds a slot.
+type Block { start: Size, size: u32, capacity: u32 }
+
+// All the lists are in one allocation. A list that outgrows its block leaves that behind as
+// garbage.
+pub type Lists { seed: u64, blocks: List<Block>, words: List<u32>, pub readonly entries: Size }
+
+pub fn Lists.new(seed: u64) -> Lists { Lists { seed, blocks: [], words: [], entries: 0 } }
+
+pub fn Lists.count(self) -> Size { @blocks.size }
+
+pub fn Lists.bytes(self) -> Int { 16 * @blocks.size + 4 * @words.size }
+
+pub fn Lists.length(self, list: ListId) -> u32 { @blocks[Int(list)].size }
+
+pub fn Lists.name_at(self, list: ListId, slot: Int) -> NameId {
+  NameId(@names_in(@blocks[Int(list)])[slot])
+}
+
+// Returns the name's slot, if it's among the list's first `used` names.
+pub fn Lists.find(self, list: ListId, used: u32, name: NameId) -> u32? {
+  block = @blocks[Int(list)]
+  names = @names_in(block)
+  if used <= max_scanned { return u32(try names[..used].find(u32(name))) }
+
+  index = @words[block.index_start()..block.end()]
+  var at = first_bucket(@seed, name, index.size)
+  loop {
+    slot = index[at]
+    if slot == no_slot { return none }
+    if names[slot] == u32(name) {
+      return if slot < used { slot } else { none }
+    }
+
+    at = next_bucket(at, index.size)
+  }
+}
+
+pub fn Lists.add_empty(edit self) -> ListId {
+  @add(Block { start: @words.size, size: 0, capacity: 0 })
+}
+
+// Returns a list that has this one's first `used` names and then `name`, which mustn't be among
+// them. A shape that uses its whole list owns it, and extends it in place. Any other gets a copy,
+// because the names after its own belong to a descendant.
+pub fn Lists.extend(edit self, list: ListId, used: u32, name: NameId) -> ListId {
+  var block = @blocks[Int(list)], extended = list
+  if used < block.size {
+    block = @copy_block(block, used, max(min_capacity, used + 1))
+    extended = @add(block)
+  } else if block.size == block.capacity {
+    block = @copy_block(block, used, max(min_capacity, 2 * used))
+  }
+
+  @words[block.start + used] = u32(name)
+  @add_to_index(block, used)
+  block.size += 1
+  @blocks[Int(extended)] = block
+  @entries += 1
+  extended
+}
+
+fn Lists.add(edit self, block: Block) -> ListId {
+  @blocks.push(block)
+  @entries += block.size
+  ListId(u32(@blocks.size - 1))
+}
+
+fn Lists.names_in(self, block: Block) -> [u32] { @words[block.start..block.start + block.size] }
+
+// Returns a new block that has the first `size` names of another.
+fn Lists.copy_block(edit self, source: Block, size: u32, capacity: u32) -> Block {
+  block = @allocate(size, capacity)
+  @words.copy_items(source.start, block.start, size)
+  for slot in 0..size { @add_to_index(block, slot) }
+  block
+}
+
+fn Lists.allocate(edit self, size: u32, capacity: u32) -> Block {
+  block = Block { start: @words.size, size, capacity }
+  @words.grow_to(block.end(), no_slot)
+  block
+}
+
+fn Lists.add_to_index(edit self, block: Block, slot: u32) {
+  if block.capacity <= max_scanned { return }
+
+  name = NameId(@words[block.start + slot])
+  edit index = @words[block.index_start()..block.end()]
+  var at = first_bucket(@seed, name, index.size)
+  while index[at] != no_slot { at = next_bucket(at, index.size) }
+  index[at] = slot
+}
+
+fn Block.index_start(self) -> Int { @start + @capacity }
+
+// An index has two buckets for each name, so a search always comes to an empty one.
+fn Block.end(self) -> Int {
+  @index_start() + if @capacity <= max_scanned { 0 } else { 2 * Int(@capacity) }
+}
+
+fn first_bucket(seed: u64, name: NameId, buckets: Size) -> Int {
+  Int(splitmix.mix(seed ^ u64(name)).mul_high(u64(buckets)))
+}
+
+fn next_bucket(at: Int, buckets: Size) -> Int {
+  if at + 1 == buckets { 0 } else { at + 1 }
+}
