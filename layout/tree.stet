@@ -1,0 +1,104 @@
+// The tree of shapes. Each shape is its parent plus one property, and the root is the empty shape.
+import splitmix
+import ./id_table { IdTable }
+import ./lists { ListId, Lists }
+import ./names { NameId, Names }
+
+// A parent's id is always less than its children's.
+pub type ShapeId = distinct u32
+
+pub const empty_shape = ShapeId(0)
+
+// The shape's properties are the first `size` names of `list`, and `name` is the last of them. The
+// empty shape's parent and name mean nothing.
+type Shape {
+  parent: ShapeId,
+  name: NameId,
+  size: u32,
+  list: ListId,
+  // Most shapes have one child, which is found here without hashing. It's `empty_shape` in a leaf.
+  first_child: ShapeId = empty_shape,
+}
+
+pub type Tree {
+  seed: u64,
+  shapes: List<Shape>,
+  // Each shape that isn't a first child, by its parent and its name.
+  later_children: IdTable,
+  pub readonly lists: Lists,
+  pub readonly names: Names,
+}
+
+pub fn Tree.new(seed: u64) -> Tree {
+  var lists = Lists.new(seed)
+  root = Shape { parent: empty_shape, name: NameId(0), size: 0, list: lists.add_empty() }
+  Tree { seed, shapes: [root], later_children: IdTable.new(), lists, names: Names.new(seed) }
+}
+
+pub fn Tree.count(self) -> Size { @shapes.size }
+
+pub fn Tree.bytes(self) -> Int {
+  20 * @shapes.size + @later_children.bytes() + @lists.bytes() + @names.bytes()
+}
+
+pub fn Tree.intern(edit self, name: Str) -> NameId { @names.intern(name) }
+
+pub fn Tree.slot_of(self, id: ShapeId, name: NameId) -> u32? {
+  shape = @shapes[Int(id)]
+  @lists.find(shape.list, shape.size, name)
+}
+
+// Returns a shape's property names, in order.
+pub fn Tree.names_of(self, id: ShapeId) -> List<Text> {
+  shape = @shapes[Int(id)]
+  List.filled_by(shape.size, slot => Text(@names.spelling(@lists.name_at(shape.list, slot))))
+}
+
+// Returns the shape that an object has after it gains a property, which it mustn't have already.
+pub fn Tree.with_name(edit self, id: ShapeId, name: NameId) -> ShapeId {
+  if @child(id, name) is some(child) { return child }
+
+  parent = @shapes[Int(id)]
+  list = @lists.extend(parent.list, parent.size, name)
+  @add(Shape { parent: id, name, size: parent.size + 1, list })
+}
+
+// Returns the shape that an object would have if it had never gained the property in this slot.
+pub fn Tree.without_slot(edit self, id: ShapeId, slot: u32) -> ShapeId {
+  shape = @shapes[Int(id)]
+  var shorter = id
+  for _ in slot..shape.size { shorter = @shapes[Int(shorter)].parent }
+  for later in slot + 1..shape.size {
+    shorter = @with_name(shorter, @lists.name_at(shape.list, later))
+  }
+
+  shorter
+}
+
+fn Tree.child(self, parent: ShapeId, name: NameId) -> ShapeId? {
+  first = @shapes[Int(parent)].first_child
+  if first == empty_shape { return none }
+  if @shapes[Int(first)].name == name { return first }
+
+  hash = @child_hash(parent, name)
+  ShapeId(
+    try @later_children.find(hash, id => @shapes[id].parent == parent and @shapes[id].name == name)
+  )
+}
+
+// Adds a shape, as a child of its parent.
+fn Tree.add(edit self, shape: Shape) -> ShapeId {
+  id = u32(@shapes.size)
+  @shapes.push(shape)
+  if @shapes[Int(shape.parent)].first_child == empty_shape {
+    @shapes[Int(shape.parent)].first_child = ShapeId(id)
+  } else {
+    @later_children.add(@child_hash(shape.parent, shape.name), id)
+  }
+
+  ShapeId(id)
+}
+
+fn Tree.child_hash(self, parent: ShapeId, name: NameId) -> u32 {
+  u32.wrap(splitmix.mix(@seed ^ ((u64(parent) << 32) | u64(name))))
+}
