@@ -75,6 +75,29 @@ pub fn Lists.extend(edit self, list: ListId, used: u32, name: NameId) -> ListId 
   extended
 }
 
+// Adds the first `used` names of a list from elsewhere, under their new ids, with no room to spare.
+pub fn Lists.add_trimmed(
+  edit self,
+  other: Lists,
+  list: ListId,
+  used: u32,
+  new_names: [NameId?],
+) -> ListId {
+  block = @allocate(used, used)
+  for slot, old_name in other.names_in(other.blocks[Int(list)])[..used] {
+    name = new_names[old_name] else panic("a surviving shape's names survive")
+    @words[block.start + slot] = u32(name)
+    @add_to_index(block, u32(slot))
+  }
+
+  @add(block)
+}
+
+pub fn Lists.shrink_to_fit(edit self) {
+  @blocks.shrink_to_fit()
+  @words.shrink_to_fit()
+}
+
 fn Lists.add(edit self, block: Block) -> ListId {
   @blocks.push(block)
   @entries += block.size

@@ -15,10 +15,6 @@ pub fn Names.new(seed: u64) -> Names {
   var key = [u8(0); 16], state = seed
   key.store_le64(0, splitmix.next(edit state))
   key.store_le64(8, splitmix.next(edit state))
-  Names.with_key(key)
-}
-
-fn Names.with_key(key: [u8; 16]) -> Names {
   Names { key, text: "", spellings: [], ids: IdTable.new() }
 }
 
@@ -37,6 +33,16 @@ pub fn Names.find(self, name: Str) -> NameId? { @find_hashed(name, @hash(name)) 
 pub fn Names.intern(edit self, name: Str) -> NameId {
   hash = @hash(name)
   @find_hashed(name, hash) else { @add(name, hash) }
+}
+
+// Adds a name that's new here, from a table with the same seed.
+pub fn Names.add_from(edit self, other: Names, id: NameId) -> NameId {
+  @add(other.spelling(id), other.spellings[Int(id)].hash)
+}
+
+pub fn Names.shrink_to_fit(edit self) {
+  @text.shrink_to_fit()
+  @spellings.shrink_to_fit()
 }
 
 fn Names.hash(self, name: Str) -> u32 { u32.wrap(siphash.siphash13(@key, 0, name)) }

@@ -102,3 +102,69 @@ fn Tree.add(edit self, shape: Shape) -> ShapeId {
 fn Tree.child_hash(self, parent: ShapeId, name: NameId) -> u32 {
   u32.wrap(splitmix.mix(@seed ^ ((u64(parent) << 32) | u64(name))))
 }
+
+// Drops each shape that isn't marked as needed and has no descendant that is, with the names and
+// the parts of lists that only those shapes used. The empty shape always stays.
+//
+// The survivors are packed into new tables, or one late survivor would keep a large table alive.
+// That changes every id, so this returns each old shape's new id, or none if it was dropped.
+pub fn Tree.collect(edit self, take needed: List<Bool>) -> List<ShapeId?> {
+  require needed.size == @count()
+
+  mark_ancestors(@shapes, edit needed)
+  renumbering = @keep_shapes(needed)
+  @hand_back_lists(renumbering.names)
+  take renumbering.shapes
+}
+
+// The new id for each old one, or none for what was dropped.
+type Renumbering { shapes: List<ShapeId?>, names: List<NameId?> }
+
+// Going from the last shape to the first settles each one before its parent.
+fn mark_ancestors(shapes: [Shape], edit marks: [Bool]) {
+  for id in reverse 1..shapes.size {
+    if marks[id] { marks[Int(shapes[id].parent)] = true }
+  }
+}
+
+// Rebuilds the tree and its names from the survivors, which still refer to their old lists.
+fn Tree.keep_shapes(edit self, survives: [Bool]) -> Renumbering {
+  old_shapes = @shapes.take()
+  old_names = replace(edit @names, Names.new(@seed))
+  @later_children = IdTable.new()
+
+  var new_ids = List<ShapeId?>.filled(old_shapes.size, none)
+  var new_names = List<NameId?>.filled(old_names.count(), none)
+  @shapes.push(Shape { ..old_shapes[0], first_child: empty_shape })
+  new_ids[0] = empty_shape
+  for id in 1..old_shapes.size {
+    if not survives[id] { continue }
+
+    shape = old_shapes[id]
+    parent = new_ids[Int(shape.parent)] else panic("a survivor's parent survives")
+    name = new_names[Int(shape.name)] else { @names.add_from(old_names, shape.name) }
+    new_names[Int(shape.name)] = name
+    new_ids[id] = @add(Shape { parent, name, size: shape.size, list: shape.list })
+  }
+
+  @shapes.shrink_to_fit()
+  @names.shrink_to_fit()
+  Renumbering { shapes: new_ids, names: new_names }
+}
+
+// Each leaf keeps the part of its list that it uses, and so owns it, and any other shape shares its
+// first child's. That needn't be the list that it had. If it kept one that only dead shapes had
+// extended, a chain of n shapes that branched at each step would keep n lists and n * n / 2 names.
+fn Tree.hand_back_lists(edit self, new_names: [NameId?]) {
+  old_lists = replace(edit @lists, Lists.new(@seed))
+  for id in reverse 0..@shapes.size {
+    shape = @shapes[id]
+    @shapes[id].list = if shape.first_child == empty_shape {
+      @lists.add_trimmed(old_lists, shape.list, shape.size, new_names)
+    } else {
+      @shapes[Int(shape.first_child)].list
+    }
+  }
+
+  @lists.shrink_to_fit()
+}

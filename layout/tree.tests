@@ -47,3 +47,74 @@ test "taking a name out gives the shape of the other names" {
   expect shorter == tree.shape(letters[..slot] + letters[slot + 1..])
   expect tree.letters(whole) == letters
 }
+
+// Collects with just these shapes needed, and checks that each still has its names, and is still
+// the shape that they lead to.
+fn Tree.keep_only(edit self, paths: [Str]) {
+  ids = paths.map(path => @shape(path))
+  var needed = List.filled(@count(), false)
+  for id in ids { needed[Int(id)] = true }
+  new_ids = @collect(needed)
+  for at, path in paths {
+    expect new_ids[Int(ids[at])] is some(id) and @letters(id) == path and @shape(path) == id
+  }
+}
+
+test "a dead branch is dropped, with its list and its names" {
+  var tree = Tree.new(1)
+  _ = tree.shape("abc")
+  _ = tree.shape("axy")
+  tree.keep_only(["abc"])
+  expect tree.count() == 4 and tree.lists.count() == 1 and tree.lists.entries == 3
+  expect tree.names.count() == 3 and tree.names.find("x") is none
+}
+
+test "an ancestor gets its list back, trimmed, and extends it without a copy" {
+  var tree = Tree.new(1)
+  _ = tree.shape("abcdefghijklmnop")
+  tree.keep_only(["ab", "abcdefghij"])
+  list = tree.list_of("ab")
+  expect tree.lists.length(list) == 10
+  expect tree.list_of("abcdefghijz") == list and tree.lists.count() == 1
+}
+
+test "ancestors share a surviving branch's list once their own has nothing more in it" {
+  letters = "abcdefghij"
+  var tree = Tree.new(1)
+  for size in 0..letters.size { _ = tree.shape(letters[..size] + "z") }
+  tree.keep_only([letters])
+  expect tree.count() == 11 and tree.lists.count() == 1 and tree.lists.entries == 10
+}
+
+test "when nothing is needed, the tree is as small as a new one" {
+  var tree = Tree.new(1)
+  for path in ["abcdefghijkl", "ba", "ca", "da", "ea"] { _ = tree.shape(path) }
+  tree.keep_only([])
+  expect tree.count() == 1 and tree.bytes() == Tree.new(1).bytes()
+}
+
+test "every choice of needed shapes in a small tree leaves just what they use" {
+  paths: List<Str> = ["a", "ab", "abc", "ac", "acb", "b", "ba", "bc"]
+  for chosen in 0..1 << paths.size {
+    var tree = Tree.new(1), needed = List<Str>()
+    for at, path in paths {
+      _ = tree.shape(path)
+      if (chosen >> at) & 1 == 1 { needed.push(path) }
+    }
+
+    tree.keep_only(needed)
+    survivors = paths.filter(path => needed.any(longer => longer.starts_with(path)))
+    expect Set.of(tree.shapes[1..].map(shape => shape.name)).size == tree.names.count()
+    expect tree.count() == survivors.size + 1
+    for path in survivors { _ = tree.shape(path) }
+    expect tree.count() == survivors.size + 1
+
+    var longest = Map<ListId, u32>()
+    for shape in tree.shapes {
+      longest[shape.list] = max(shape.size, longest.get(shape.list) else 0)
+    }
+
+    expect longest.size == tree.lists.count()
+    for list, size in longest { expect tree.lists.length(list) == size }
+  }
+}
