@@ -109,6 +109,18 @@ pub fn Objects.collect(edit self, roots: [V]) {
   @sweep(reached)
 }
 
+// Marks each shape that an object has.
+pub fn Objects.mark_shapes(self, edit needed: [Bool]) {
+  for index in @in_use { needed[Int(@entries[index].shape)] = true }
+}
+
+pub fn Objects.renumber_shapes(edit self, new_ids: [ShapeId?]) {
+  for index in @in_use {
+    edit entry = @entries[index]
+    entry.shape = new_ids[Int(entry.shape)] else panic("a live object's shape survives")
+  }
+}
+
 fn Objects.sweep(edit self, reached: BitSet) {
   for index in @in_use.take() {
     if reached.has(index) {

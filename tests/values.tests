@@ -1,0 +1,21 @@
+// The kind of value that these tests keep in their heaps.
+import shapes { Object, ObjectHeap, Traced, Tracer }
+
+pub type Value = number(Int) | text(Text) | object(Object) | array(List<Object>)
+
+pub Value is Traced {
+  fn trace(self, edit tracer: Tracer) {
+    match self {
+      :number(_) | :text(_) => {}
+      :object(object) => tracer.keep(object)
+      :array(objects) => for object in objects { tracer.keep(object) }
+    }
+  }
+}
+
+// Makes an object with these properties, each of which has its own name as its value.
+pub fn object_with(edit heap: ObjectHeap<Value>, names: [Str]) -> Object {
+  object = heap.new_object()
+  for name in names { heap.set(object, name, :text(name)) }
+  object
+}
