@@ -1,0 +1,166 @@
+// Runs scripts on both the heap and a plain model, in which each object has its own list of named
+// values. The model has no shapes, and works out which should survive from the spec's words.
+import random
+import shapes { Object, ObjectHeap, Stats }
+import ./values { Value }
+
+// A step picks objects from those that are live, and names from a small alphabet.
+data Pick { object: u8, name: u8 }
+
+type Step =
+  | new_object
+  | set(Pick, Int)
+  | set_several(Pick, u8)
+  | link(Pick, u8)
+  | remove(Pick)
+  | toggle_root(u8)
+  | collect
+
+data Property { name: Text, value: Value }
+data PlainObject { reference: Object, properties: List<Property> = [], is_root: Bool = true }
+
+fn PlainObject.names(self) -> List<Text> { @properties.map(property => property.name) }
+
+fn PlainObject.value(self, name: Str) -> Value? {
+  @properties.first_where(property => property.name == name)?.value
+}
+
+type Run {
+  heap: ObjectHeap<Value>,
+  alphabet: Size,
+  live: List<PlainObject> = [],
+  dead: List<Object> = [],
+}
+
+fn Run.name(self, number: Int) -> Text { "p{number % @alphabet}" }
+
+fn Run.position(self, pick: u8) -> Int { Int(pick) % @live.size }
+
+fn Run.step(edit self, step: Step) {
+  if @live.is_empty() { @live.push(PlainObject { reference: @heap.new_object() }) }
+  match step {
+    :new_object => @live.push(PlainObject { reference: @heap.new_object() })
+    :set(pick, number) => @set(pick.object, @name(pick.name), :number(number))
+    :set_several(pick, count) => for n in 0..Int(count) % 16 {
+      @set(pick.object, @name(pick.name + n), :text("value {n}"))
+    }
+    :link(pick, target) => {
+      @set(pick.object, @name(pick.name), :array([@live[@position(target)].reference]))
+    }
+    :remove(pick) => @remove(pick.object, @name(pick.name))
+    :toggle_root(pick) => {
+      at = @position(pick)
+      @live[at].is_root = not @live[at].is_root
+    }
+    :collect => @collect()
+  }
+
+  @compare_objects()
+}
+
+fn Run.set(edit self, pick: u8, name: Str, value: Value) {
+  at = @position(pick)
+  edit plain = @live[at]
+  @heap.set(plain.reference, name, value)
+  match plain.properties.find_where(property => property.name == name) {
+    some(slot) => plain.properties[slot].value = value
+    none => plain.properties.push(Property { name, value })
+  }
+}
+
+fn Run.remove(edit self, pick: u8, name: Str) {
+  at = @position(pick)
+  edit plain = @live[at]
+  expect @heap.remove(plain.reference, name) == plain.value(name)
+  plain.properties.retain(property => property.name != name)
+}
+
+fn Run.collect(edit self) {
+  roots = @live.filter(plain => plain.is_root).map(plain => plain.reference)
+  @heap.collect(roots.map(root => Value.object(root)))
+
+  reached = reachable(@live, roots)
+  for plain in @live {
+    if not reached.has(plain.reference) { @dead.push(plain.reference) }
+  }
+
+  @live.retain(plain => reached.has(plain.reference))
+  expect @dead.all(object => not @heap.is_live(object))
+  expect @heap.stats().objects == @live.size
+  expect_only_needed_layout(@heap.stats(), @live.map(plain => plain.names()))
+}
+
+fn reachable(objects: [PlainObject], roots: [Object]) -> List<Object> {
+  var reached = copy roots
+  for _ in objects {
+    for plain in objects {
+      if not reached.has(plain.reference) { continue }
+      for property in plain.properties {
+        if property.value is :array([target]) { reached.push_unique(target) }
+      }
+    }
+  }
+
+  reached
+}
+
+// A shape is a sequence of names, and its ancestors are its prefixes. One that has no descendant
+// can't share a list with another such shape, so the least that will do is one list for each.
+fn expect_only_needed_layout(stats: Stats, needed: [List<Text>]) {
+  var survivors = Set.of([List<Text>()]), parents = Set<List<Text>>()
+  for names in needed {
+    for size in 0..names.size {
+      parents.add(copy names[..size])
+      survivors.add(copy names[..size + 1])
+    }
+  }
+
+  leaves = survivors.difference(parents).keys()
+  expect stats.shapes == survivors.size
+  expect stats.lists == leaves.size and stats.list_entries == leaves.sum(leaf => leaf.size)
+  expect stats.names == Set.of(needed.flatten()).size
+}
+
+fn Run.compare_objects(self) {
+  all_names = @live.map(plain => plain.names())
+  for at, plain in @live {
+    expect @heap.names(plain.reference) == all_names[at]
+    for number in 0..@alphabet {
+      name = @name(number)
+      expect @heap.get(plain.reference, name) == plain.value(name)
+    }
+
+    for other in 0..at {
+      expect @heap.same_shape(plain.reference, @live[other].reference)
+        == (all_names[at] == all_names[other])
+    }
+  }
+}
+
+// With 3 names, shapes are often shared. With 20, lists are long enough to have an index.
+test "the heap agrees with the model" (steps: List<Step>, seed: u64) {
+  var run = Run { heap: ObjectHeap<Value>.new(seed), alphabet: each(3, 20) }
+  for step in steps { run.step(step) }
+  run.step(:collect)
+}
+
+fn random_step(edit rng: random.Rng) -> Step {
+  pick = Pick { object: u8(rng.below(256)), name: u8(rng.below(256)) }
+  other = u8(rng.below(256))
+  match rng.below(20) {
+    0..=2 => :new_object
+    3..=5 => :set(pick, other)
+    6 => :set_several(pick, other)
+    7 => :link(pick, other)
+    8..=11 => :remove(pick)
+    12..=17 => :toggle_root(other)
+    else => :collect
+  }
+}
+
+test "the heap agrees with the model over a long script" (seed: u64) {
+  set_time_limit(120s)
+  var run = Run { heap: ObjectHeap<Value>.new(seed), alphabet: each(3, 20) }
+  var rng = random.new(Int.wrap(seed))
+  for _ in 0..200 { run.step(random_step(edit rng)) }
+}
