@@ -6,7 +6,7 @@
 
 pub module
 
-import ./layout/tree { Tree, empty_shape }
+import ./layout/tree { ShapeId, Tree, empty_shape }
 import ./objects { Objects }
 
 pub type Object = objects.Object
@@ -14,7 +14,17 @@ pub type Tracer = objects.Tracer
 pub trait Traced = objects.Traced
 
 // V is the host's own type of value.
-pub unique type ObjectHeap<V: Traced> { objects: Objects<V>, tree: Tree }
+pub unique type ObjectHeap<V: Traced> {
+  objects: Objects<V>,
+  tree: Tree,
+  // The shape that each handle holds, by the handle's number. Numbers are never reused.
+  held: Map<Int, ShapeId> = Map(),
+  next_handle: Int = 0,
+}
+
+// The host's hold on a shape, which survives until the handle is given to `release`. Just dropping
+// the handle leaves the shape held. Use it only with the heap that it came from.
+pub unique type ShapeHandle { number: Int }
 
 // What a heap holds now, including any garbage since the last collection.
 pub data Stats {
@@ -76,6 +86,37 @@ pub fn ObjectHeap.same_shape(self, a: Object, b: Object) -> Bool {
   @objects.shape(a) == @objects.shape(b)
 }
 
+// Keeps the shape that an object has now, whatever happens to the object.
+pub fn ObjectHeap.hold_shape(edit self, object: Object) -> ShapeHandle {
+  number = @next_handle
+  @held[number] = @objects.shape(object)
+  @next_handle += 1
+  ShapeHandle { number }
+}
+
+pub fn ObjectHeap.release(edit self, take handle: ShapeHandle) {
+  require @held.has(handle.number)
+
+  @held.swap_remove(handle.number)
+}
+
+pub fn ObjectHeap.has_shape(self, object: Object, handle: ShapeHandle) -> Bool {
+  @objects.shape(object) == @held[handle.number]
+}
+
+// Returns a held shape's property names, in order.
+pub fn ObjectHeap.shape_names(self, handle: ShapeHandle) -> List<Text> {
+  @tree.names_of(@held[handle.number])
+}
+
+// Makes an object of a held shape without looking up any name, as for an object literal. It panics
+// unless there's one value for each of the shape's properties.
+pub fn ObjectHeap.new_object_with(edit self, handle: ShapeHandle, take values: List<V>) -> Object {
+  shape = @held[handle.number]
+  if values.size != @tree.size_of(shape) { panic("a new object needs one value for each property") }
+  @objects.add(shape, values)
+}
+
 // Drops each object that the roots don't lead to, and all the layout data that's then unused. The
 // roots are the values that the host still holds, such as its stack and its globals. Nothing is
 // ever collected outside this call.
@@ -84,8 +125,15 @@ pub fn ObjectHeap.collect(edit self, roots: [V]) {
 
   var needed = List.filled(@tree.count(), false)
   @objects.mark_shapes(edit needed)
+  for _, shape in @held { needed[Int(shape)] = true }
+
   new_ids = @tree.collect(needed)
   @objects.renumber_shapes(new_ids)
+  for _, edit shape in @held {
+    shape = new_ids[Int(shape)] else panic("a held shape survives")
+  }
+
+  @held.shrink_to_fit()
 }
 
 pub fn ObjectHeap.stats(self) -> Stats {

@@ -43,6 +43,8 @@ pub fn Tree.bytes(self) -> Int {
 
 pub fn Tree.intern(edit self, name: Str) -> NameId { @names.intern(name) }
 
+pub fn Tree.size_of(self, id: ShapeId) -> u32 { @shapes[Int(id)].size }
+
 pub fn Tree.slot_of(self, id: ShapeId, name: NameId) -> u32? {
   shape = @shapes[Int(id)]
   @lists.find(shape.list, shape.size, name)

@@ -1,4 +1,6 @@
 import shapes { ObjectHeap, Stats }
+import sim
+import tasks
 import ./values { Value, object_with }
 
 test "a property keeps its place when it's replaced, and goes last when it's added again" {
@@ -54,4 +56,43 @@ test "a very long chain of objects is traced to its end" {
 
   heap.collect([:object(first)])
   expect heap.stats().objects == 100_001 and heap.get(last, "end") == Value.text("end")
+}
+
+test "a shape survives until its last handle is released" {
+  var heap = ObjectHeap<Value>.new(1)
+  _ = object_with(edit heap, ["dead"])
+  point = object_with(edit heap, ["x", "y"])
+  first = heap.hold_shape(point)
+  second = heap.hold_shape(point)
+  heap.set(point, "z", :number(0))
+  heap.release(first)
+  heap.collect([])
+  expect heap.stats() is Stats { objects: 0, shapes: 3, list_entries: 2, .. }
+
+  made = heap.new_object_with(second, [:number(3), :number(4)])
+  expect heap.names(made) == ["x", "y"] and heap.get(made, "y") == Value.number(4)
+  heap.release(second)
+  heap.collect([])
+  expect heap.stats() == ObjectHeap<Value>.new(1).stats()
+}
+
+type Misuse = get | set | remove | names | hold_shape | too_few_values
+
+test "a host's mistake is a panic, and not a wrong answer" {
+  sim.allow_panics(1)
+  misuse = each(Misuse.all)
+  expect tasks.isolated(() => {
+    var heap = ObjectHeap<Value>.new(1)
+    dead = object_with(edit heap, ["x"])
+    heap.collect([])
+    heir = object_with(edit heap, ["x"])
+    match misuse {
+      :get => _ = heap.get(dead, "unknown")
+      :set => heap.set(dead, "x", :number(1))
+      :remove => _ = heap.remove(dead, "x")
+      :names => _ = heap.names(dead)
+      :hold_shape => _ = heap.hold_shape(dead)
+      :too_few_values => _ = heap.new_object_with(heap.hold_shape(heir), [])
+    }
+  }) fails tasks.StopReport { reason: :panic, .. }
 }

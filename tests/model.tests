@@ -1,7 +1,7 @@
 // Runs scripts on both the heap and a plain model, in which each object has its own list of named
 // values. The model has no shapes, and works out which should survive from the spec's words.
 import random
-import shapes { Object, ObjectHeap, Stats }
+import shapes { Object, ObjectHeap, ShapeHandle, Stats }
 import ./values { Value }
 
 // A step picks objects from those that are live, and names from a small alphabet.
@@ -14,6 +14,9 @@ type Step =
   | link(Pick, u8)
   | remove(Pick)
   | toggle_root(u8)
+  | hold(u8)
+  | release(u8)
+  | new_object_with(u8)
   | collect
 
 data Property { name: Text, value: Value }
@@ -25,11 +28,14 @@ fn PlainObject.value(self, name: Str) -> Value? {
   @properties.first_where(property => property.name == name)?.value
 }
 
+type Held { handle: ShapeHandle, names: List<Text> }
+
 type Run {
   heap: ObjectHeap<Value>,
   alphabet: Size,
   live: List<PlainObject> = [],
   dead: List<Object> = [],
+  held: List<Held> = [],
 }
 
 fn Run.name(self, number: Int) -> Text { "p{number % @alphabet}" }
@@ -51,6 +57,20 @@ fn Run.step(edit self, step: Step) {
     :toggle_root(pick) => {
       at = @position(pick)
       @live[at].is_root = not @live[at].is_root
+    }
+    :hold(pick) => {
+      plain = @live[@position(pick)]
+      @held.push(Held { handle: @heap.hold_shape(plain.reference), names: plain.names() })
+    }
+    :release(pick) => if not @held.is_empty() {
+      Held { handle, .. } = @held.remove(Int(pick) % @held.size)
+      @heap.release(handle)
+    }
+    :new_object_with(pick) => if not @held.is_empty() {
+      held = @held[Int(pick) % @held.size]
+      properties = held.names.map(name => Property { name, value: :text(name) })
+      reference = @heap.new_object_with(held.handle, properties.map(property => property.value))
+      @live.push(PlainObject { reference, properties })
     }
     :collect => @collect()
   }
@@ -87,7 +107,8 @@ fn Run.collect(edit self) {
   @live.retain(plain => reached.has(plain.reference))
   expect @dead.all(object => not @heap.is_live(object))
   expect @heap.stats().objects == @live.size
-  expect_only_needed_layout(@heap.stats(), @live.map(plain => plain.names()))
+  needed = @live.map(plain => plain.names()) + @held.map(held => held.names)
+  expect_only_needed_layout(@heap.stats(), needed)
 }
 
 fn reachable(objects: [PlainObject], roots: [Object]) -> List<Object> {
@@ -123,8 +144,13 @@ fn expect_only_needed_layout(stats: Stats, needed: [List<Text>]) {
 
 fn Run.compare_objects(self) {
   all_names = @live.map(plain => plain.names())
+  for held in @held { expect @heap.shape_names(held.handle) == held.names }
   for at, plain in @live {
     expect @heap.names(plain.reference) == all_names[at]
+    for held in @held {
+      expect @heap.has_shape(plain.reference, held.handle) == (held.names == all_names[at])
+    }
+
     for number in 0..@alphabet {
       name = @name(number)
       expect @heap.get(plain.reference, name) == plain.value(name)
@@ -147,13 +173,16 @@ test "the heap agrees with the model" (steps: List<Step>, seed: u64) {
 fn random_step(edit rng: random.Rng) -> Step {
   pick = Pick { object: u8(rng.below(256)), name: u8(rng.below(256)) }
   other = u8(rng.below(256))
-  match rng.below(20) {
+  match rng.below(24) {
     0..=2 => :new_object
     3..=5 => :set(pick, other)
     6 => :set_several(pick, other)
     7 => :link(pick, other)
     8..=11 => :remove(pick)
     12..=17 => :toggle_root(other)
+    18 => :hold(other)
+    19 => :release(other)
+    20 => :new_object_with(other)
     else => :collect
   }
 }
