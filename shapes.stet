@@ -6,10 +6,12 @@
 
 pub module
 
+import ./layout/site { cached_child, cached_slot }
 import ./layout/tree { ShapeId, Tree, empty_shape }
 import ./objects { Objects }
 
 pub type Object = objects.Object
+pub type Site = site.Site
 pub type Tracer = objects.Tracer
 pub trait Traced = objects.Traced
 
@@ -66,6 +68,23 @@ pub fn ObjectHeap.set(edit self, object: Object, name: Str, take value: V) {
     @objects.value(object, slot) = value
   } else {
     @objects.append(object, @tree.with_name(shape, id), value)
+  }
+}
+
+// The same as `get` for the site's name, and quicker if the site last saw this object's shape.
+pub fn ObjectHeap.get_cached(self, object: Object, edit at: Site) -> read V? {
+  from self
+
+  @objects.value(object, try cached_slot(@tree, @objects.shape(object), edit at))
+}
+
+// The same as `set` for the site's name, and quicker if the site last saw this object's shape.
+pub fn ObjectHeap.set_cached(edit self, object: Object, edit at: Site, take value: V) {
+  shape = @objects.shape(object)
+  if cached_slot(@tree, shape, edit at) is some(slot) {
+    @objects.value(object, slot) = value
+  } else {
+    @objects.append(object, cached_child(edit @tree, shape, edit at), value)
   }
 }
 

@@ -22,6 +22,9 @@ type Shape {
 
 pub type Tree {
   seed: u64,
+  // This changes whenever the ids do. It starts from the seed, so that it differs between trees
+  // too.
+  pub readonly version: u64,
   shapes: List<Shape>,
   // Each shape that isn't a first child, by its parent and its name.
   later_children: IdTable,
@@ -32,7 +35,14 @@ pub type Tree {
 pub fn Tree.new(seed: u64) -> Tree {
   var lists = Lists.new(seed)
   root = Shape { parent: empty_shape, name: NameId(0), size: 0, list: lists.add_empty() }
-  Tree { seed, shapes: [root], later_children: IdTable.new(), lists, names: Names.new(seed) }
+  Tree {
+    seed,
+    version: splitmix.mix(seed),
+    shapes: [root],
+    later_children: IdTable.new(),
+    lists,
+    names: Names.new(seed),
+  }
 }
 
 pub fn Tree.count(self) -> Size { @shapes.size }
@@ -116,6 +126,7 @@ pub fn Tree.collect(edit self, take needed: List<Bool>) -> List<ShapeId?> {
   mark_ancestors(@shapes, edit needed)
   renumbering = @keep_shapes(needed)
   @hand_back_lists(renumbering.names)
+  @version +%= 1
   take renumbering.shapes
 }
 

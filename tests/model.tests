@@ -1,17 +1,18 @@
 // Runs scripts on both the heap and a plain model, in which each object has its own list of named
 // values. The model has no shapes, and works out which should survive from the spec's words.
 import random
-import shapes { Object, ObjectHeap, ShapeHandle, Stats }
+import shapes { Object, ObjectHeap, ShapeHandle, Site, Stats }
 import ./values { Value }
 
 // A step picks objects from those that are live, and names from a small alphabet.
-data Pick { object: u8, name: u8 }
+data Pick { object: u8, name: u8, is_cached: Bool }
 
 type Step =
   | new_object
   | set(Pick, Int)
   | set_several(Pick, u8)
   | link(Pick, u8)
+  | get_cached(Pick)
   | remove(Pick)
   | toggle_root(u8)
   | hold(u8)
@@ -36,6 +37,7 @@ type Run {
   live: List<PlainObject> = [],
   dead: List<Object> = [],
   held: List<Held> = [],
+  sites: Map<Text, Site> = Map(),
 }
 
 fn Run.name(self, number: Int) -> Text { "p{number % @alphabet}" }
@@ -46,12 +48,18 @@ fn Run.step(edit self, step: Step) {
   if @live.is_empty() { @live.push(PlainObject { reference: @heap.new_object() }) }
   match step {
     :new_object => @live.push(PlainObject { reference: @heap.new_object() })
-    :set(pick, number) => @set(pick.object, @name(pick.name), :number(number))
+    :set(pick, number) => @set(pick, @name(pick.name), :number(number))
     :set_several(pick, count) => for n in 0..Int(count) % 16 {
-      @set(pick.object, @name(pick.name + n), :text("value {n}"))
+      @set(pick, @name(Int(pick.name) + n), :text("value {n}"))
     }
     :link(pick, target) => {
-      @set(pick.object, @name(pick.name), :array([@live[@position(target)].reference]))
+      @set(pick, @name(pick.name), :array([@live[@position(target)].reference]))
+    }
+    :get_cached(pick) => {
+      plain = @live[@position(pick.object)]
+      name = @name(pick.name)
+      edit site = @sites.get_or_insert(name, Site(name))
+      expect @heap.get_cached(plain.reference, edit site) == plain.value(name)
     }
     :remove(pick) => @remove(pick.object, @name(pick.name))
     :toggle_root(pick) => {
@@ -78,10 +86,16 @@ fn Run.step(edit self, step: Step) {
   @compare_objects()
 }
 
-fn Run.set(edit self, pick: u8, name: Str, value: Value) {
-  at = @position(pick)
+fn Run.set(edit self, pick: Pick, name: Str, value: Value) {
+  at = @position(pick.object)
   edit plain = @live[at]
-  @heap.set(plain.reference, name, value)
+  if pick.is_cached {
+    edit site = @sites.get_or_insert(name, Site(name))
+    @heap.set_cached(plain.reference, edit site, value)
+  } else {
+    @heap.set(plain.reference, name, value)
+  }
+
   match plain.properties.find_where(property => property.name == name) {
     some(slot) => plain.properties[slot].value = value
     none => plain.properties.push(Property { name, value })
@@ -171,9 +185,9 @@ test "the heap agrees with the model" (steps: List<Step>, seed: u64) {
 }
 
 fn random_step(edit rng: random.Rng) -> Step {
-  pick = Pick { object: u8(rng.below(256)), name: u8(rng.below(256)) }
+  pick = Pick { object: u8(rng.below(256)), name: u8(rng.below(256)), is_cached: rng.below(2) == 0 }
   other = u8(rng.below(256))
-  match rng.below(24) {
+  match rng.below(28) {
     0..=2 => :new_object
     3..=5 => :set(pick, other)
     6 => :set_several(pick, other)
@@ -183,6 +197,7 @@ fn random_step(edit rng: random.Rng) -> Step {
     18 => :hold(other)
     19 => :release(other)
     20 => :new_object_with(other)
+    21..=24 => :get_cached(pick)
     else => :collect
   }
 }

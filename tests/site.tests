@@ -1,0 +1,37 @@
+import shapes { ObjectHeap, Site }
+import ./values { Value, object_with }
+
+test "a site isn't fooled when a collection gives its shape's id to another" {
+  var heap = ObjectHeap<Value>.new(1), y = Site("y")
+  dead = object_with(edit heap, ["x", "y"])
+  heir = object_with(edit heap, ["y", "x"])
+  expect heap.get_cached(dead, edit y) == Value.text("y")
+  heap.collect([:object(heir)])
+  expect heap.get_cached(heir, edit y) == Value.text("y")
+}
+
+test "a site keeps nothing alive, and makes a dropped shape again" {
+  var heap = ObjectHeap<Value>.new(1), x = Site("x")
+  heap.set_cached(heap.new_object(), edit x, :number(1))
+  heap.collect([])
+  expect heap.stats() == ObjectHeap<Value>.new(1).stats()
+
+  _ = object_with(edit heap, ["other"])
+  object = heap.new_object()
+  heap.set_cached(object, edit x, :number(2))
+  expect heap.names(object) == ["x"] and heap.get(object, "x") == Value.number(2)
+}
+
+test "a site finds a name that was unknown when it last looked" {
+  var heap = ObjectHeap<Value>.new(1), y = Site("y")
+  object = object_with(edit heap, ["x"])
+  expect heap.get_cached(object, edit y) is none
+  heap.set(object, "y", :number(1))
+  expect heap.get_cached(object, edit y) == Value.number(1)
+}
+
+test "heaps with different seeds can share a site" {
+  var first = ObjectHeap<Value>.new(0), second = ObjectHeap<Value>.new(1), y = Site("y")
+  expect first.get_cached(object_with(edit first, ["x", "y"]), edit y) == Value.text("y")
+  expect second.get_cached(object_with(edit second, ["y", "x"]), edit y) == Value.text("y")
+}
