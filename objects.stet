@@ -5,6 +5,9 @@ import ./layout/tree { ShapeId }
 
 const min_capacity = 4
 
+// A typical size for the host's type of value. It only affects when a collection is suggested.
+pub const value_bytes = 16
+
 // An entry that reaches this generation is never used again, since starting over at 0 would revive
 // its old references.
 const last_generation: u32 = 0xffff_ffff
@@ -40,6 +43,9 @@ pub type Objects<V: Traced> {
 pub fn Objects.new() -> Objects<V> { Objects { entries: [], in_use: [], vacant: [], values: [] } }
 
 pub fn Objects.count(self) -> Size { @in_use.size }
+
+// Roughly the memory that the objects take, which a collection could give back or reuse.
+pub fn Objects.bytes(self) -> Int { 28 * @in_use.size + value_bytes * @values.size }
 
 pub fn Objects.is_live(self, object: Object) -> Bool {
   @entries.get(object.index) is some(entry) and entry.generation == object.generation

@@ -8,12 +8,15 @@ pub module
 
 import ./layout/site { cached_child, cached_slot }
 import ./layout/tree { ShapeId, Tree, empty_shape }
-import ./objects { Objects }
+import ./objects { Objects, value_bytes }
 
 pub type Object = objects.Object
 pub type Site = site.Site
 pub type Tracer = objects.Tracer
 pub trait Traced = objects.Traced
+
+// A heap that has grown by less than this isn't worth collecting.
+const min_growth_bytes = 1 << 20
 
 // V is the host's own type of value.
 pub unique type ObjectHeap<V: Traced> {
@@ -22,6 +25,7 @@ pub unique type ObjectHeap<V: Traced> {
   // The shape that each handle holds, by the handle's number. Numbers are never reused.
   held: Map<Int, ShapeId> = Map(),
   next_handle: Int = 0,
+  collect_at_bytes: Int = min_growth_bytes,
 }
 
 // The host's hold on a shape, which survives until the handle is given to `release`. Just dropping
@@ -153,7 +157,19 @@ pub fn ObjectHeap.collect(edit self, roots: [V]) {
   }
 
   @held.shrink_to_fit()
+
+  // The next collection has to visit the roots and the handles again, as well as the survivors.
+  work = @bytes() + value_bytes * (roots.size + @held.size)
+  @collect_at_bytes = @bytes() + max(work, min_growth_bytes)
 }
+
+// Says whether the heap has about doubled since the last collection, and has grown by at least a
+// megabyte. A host that collects whenever this is true spends a bounded share of its time on it.
+// Layout data counts, since a script can invent names without making any object. Memory that the
+// host's values own doesn't.
+pub fn ObjectHeap.should_collect(self) -> Bool { @bytes() >= @collect_at_bytes }
+
+fn ObjectHeap.bytes(self) -> Int { @objects.bytes() + @tree.bytes() }
 
 pub fn ObjectHeap.stats(self) -> Stats {
   Stats {

@@ -96,3 +96,34 @@ test "a host's mistake is a panic, and not a wrong answer" {
     }
   }) fails tasks.StopReport { reason: :panic, .. }
 }
+
+test "one object that gains and loses endless names never has much layout data" {
+  var heap = ObjectHeap<Value>.new(1), collections = 0
+  object = object_with(edit heap, ["id"])
+  for n in 0..50_000 {
+    heap.set(object, "invented {n}", :number(n))
+    _ = heap.remove(object, "invented {n}")
+    if heap.should_collect() {
+      heap.collect([:object(object)])
+      collections += 1
+    }
+
+    expect heap.stats().layout_bytes < 1 << 20
+  }
+
+  expect 1 <= collections <= 10 and heap.get(object, "id") == Value.text("id")
+}
+
+test "a heap that's all live is collected less and less often" {
+  var heap = ObjectHeap<Value>.new(1), collections = 0
+  object = heap.new_object()
+  for n in 0..100_000 {
+    heap.set(object, "{n}", :number(n))
+    if heap.should_collect() {
+      heap.collect([:object(object)])
+      collections += 1
+    }
+  }
+
+  expect 1 <= collections <= 4
+}
