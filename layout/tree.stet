@@ -122,6 +122,18 @@ fn Tree.child_hash(self, parent: ShapeId, name: NameId) -> u32 {
 // That changes every id, so this returns each old shape's new id, or none if it was dropped.
 pub fn Tree.collect(edit self, take needed: List<Bool>) -> List<ShapeId?> {
   require needed.size == @count()
+  claim result.size == old @shapes.size and result[0] == empty_shape
+
+  // A shape survives exactly when it's needed, or has a child that survives.
+  claim every id in 1..result.size {
+    (result[id] is not none)
+      == ((old needed)[id] or any child in id + 1..result.size {
+        Int((old @shapes)[child].parent) == id and result[child] is not none
+      })
+  }
+
+  // The tree has no other shapes.
+  claim @shapes.size == result.count(id => id is not none)
 
   mark_ancestors(@shapes, edit needed)
   renumbering = @keep_shapes(needed)
@@ -135,13 +147,37 @@ type Renumbering { shapes: List<ShapeId?>, names: List<NameId?> }
 
 // Going from the last shape to the first settles each one before its parent.
 fn mark_ancestors(shapes: [Shape], edit marks: [Bool]) {
+  require marks.size == shapes.size
+  claim every id in 0..shapes.size {
+    marks[id] == ((old marks)[id] or has_marked_child(shapes, marks, id, id + 1))
+  }
+
   for id in reverse 1..shapes.size {
-    if marks[id] { marks[Int(shapes[id].parent)] = true }
+    invariant every other in 0..shapes.size {
+      marks[other]
+        == ((old marks)[other] or has_marked_child(shapes, marks, other, max(id, other + 1)))
+    }
+
+    if not marks[id] { continue }
+    parent = Int(shapes[id].parent)
+    if parent >= id { panic("a parent comes before its children") }
+    marks[parent] = true
+  }
+}
+
+spec fn has_marked_child(shapes: [Shape], marks: [Bool], id: Int, first: Int) -> Bool {
+  any child in max(first, 0)..min(shapes.size, marks.size) {
+    Int(shapes[child].parent) == id and marks[child]
   }
 }
 
 // Rebuilds the tree and its names from the survivors, which still refer to their old lists.
 fn Tree.keep_shapes(edit self, survives: [Bool]) -> Renumbering {
+  require survives.size == @shapes.size
+  claim result.shapes.size == survives.size and result.shapes[0] == empty_shape
+  claim every id in 1..survives.size { (result.shapes[id] is not none) == survives[id] }
+  claim @shapes.size == result.shapes.count(id => id is not none)
+
   old_shapes = @shapes.take()
   old_names = replace(edit @names, Names.new(@seed))
   @later_children = IdTable.new()
@@ -151,6 +187,13 @@ fn Tree.keep_shapes(edit self, survives: [Bool]) -> Renumbering {
   @shapes.push(Shape { ..old_shapes[0], first_child: empty_shape })
   new_ids[0] = empty_shape
   for id in 1..old_shapes.size {
+    invariant new_ids.size == old_shapes.size and new_ids[0] == empty_shape
+    invariant every other in 1..new_ids.size {
+      (new_ids[other] is not none) == (other < id and survives[other])
+    }
+
+    invariant @shapes.size == new_ids.count(each => each is not none)
+
     if not survives[id] { continue }
 
     shape = old_shapes[id]
