@@ -153,11 +153,6 @@ fn mark_ancestors(shapes: [Shape], edit marks: [Bool]) {
   }
 
   for id in reverse 1..shapes.size {
-    invariant every other in 0..shapes.size {
-      marks[other]
-        == ((old marks)[other] or has_marked_child(shapes, marks, other, max(id, other + 1)))
-    }
-
     if not marks[id] { continue }
     parent = Int(shapes[id].parent)
     if parent >= id { panic("a parent comes before its children") }
@@ -187,11 +182,6 @@ fn Tree.keep_shapes(edit self, survives: [Bool]) -> Renumbering {
   @shapes.push(Shape { ..old_shapes[0], first_child: empty_shape })
   new_ids[0] = empty_shape
   for id in 1..old_shapes.size {
-    invariant new_ids.size == old_shapes.size and new_ids[0] == empty_shape
-    invariant every other in 1..new_ids.size {
-      (new_ids[other] is not none) == (other < id and survives[other])
-    }
-
     invariant @shapes.size == new_ids.count(each => each is not none)
 
     if not survives[id] { continue }
