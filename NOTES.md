@@ -3,6 +3,13 @@
 ## Open questions about the spec
 - **Does the empty shape survive when nothing has it?** Here it does, since every new object starts
   with it. So an empty heap still has one shape, and one list with no entries.
+- **Should a surviving ancestor keep its own list, if it could share a surviving child's?** Here it
+  shares the child's, and its own is dropped. Otherwise one object of n properties could be left
+  with n lists, which isn't "a small amount of layout data".
+- **Can a property be removed?** The spec doesn't say. Here it can, and the object then shares the
+  shape of those that gained just its remaining properties, in that order.
+- **What does a host handle hold?** Here it's a shape. The host keeps objects alive by passing them
+  to `collect` as roots.
 
 ## Rules that must always hold
 1. A collection never changes a live object: it keeps its properties, their values and their order.
@@ -13,6 +20,16 @@
 4. A shape survives a collection if a live object, a host handle or a surviving descendant needs it,
    and otherwise it's dropped.
 5. After a collection, each list is just as long as the longest surviving shape that uses it, and
-   that shape can extend it again without a copy.
+   that shape can extend it again without starting another.
 6. However many property names a script has invented, the layout data that a collection leaves
    depends only on what is still in use.
+
+## Other rules
+- A name is any text, even an empty one. Names that look like numbers get no special order.
+- Replacing a value keeps the property's place. One that's removed and set again goes last.
+- A reference to a collected object, in a root or a value, keeps nothing alive and isn't an error
+  until it's used.
+- A site keeps no shape or name alive. Two heaps can share one only if their seeds differ.
+- A handle that's dropped without `release` holds its shape for as long as the heap lasts.
+- Layout data and values shrink at each collection. The table of objects doesn't: it keeps about 28
+  bytes for each of the most objects that there have been at once, and reuses them.

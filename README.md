@@ -1,2 +1,97 @@
 # shapes
-A heap of dynamic objects for a scripting engine, with a collector for the shapes that they share.
+A heap of dynamic objects for a scripting engine, with a collector for their layouts.
+
+Objects that gained the same properties in the same order share a *shape*, which says where each
+value sits. Shapes form a tree, and a chain of them shares one growing list of property names. A
+collection traces the objects, drops the shapes and names that nothing needs, hands each list back
+to the shapes that survive, and trims it. So a script that invents ten million names can leave under
+300 bytes of layout data behind.
+
+## Using it
+Add the package with `stet add DIR you/shapes`, where DIR is this folder. You bring your own type of
+value, and say which objects a value refers to.
+
+```stet
+import you/shapes { Object, ObjectHeap, Traced, Tracer }
+
+type Value = number(Int) | object(Object)
+
+Value is Traced {
+  fn trace(self, edit tracer: Tracer) {
+    if self is :object(object) { tracer.keep(object) }
+  }
+}
+
+fn main() {
+  var heap = ObjectHeap<Value>.new(seed: u64(Random.below(Int.max_value())))
+  point = heap.new_object()
+  heap.set(point, "x", :number(3))
+
+  for n in 0..100_000 {
+    scratch = heap.new_object()
+    heap.set(scratch, "x", :number(n))
+    heap.set(scratch, "key{n}", :number(n))
+    if heap.should_collect() { heap.collect([:object(point)]) }
+  }
+
+  heap.collect([:object(point)])
+  Console.print("{heap.names(point)} needs {heap.stats().shapes} shapes")
+}
+```
+
+That prints `["x"] needs 2 shapes`, one of which is the empty shape. demo/main.stet does more.
+
+| Call | What it does |
+|-|-|
+| `new_object()` | Makes an object with no properties. |
+| `get(object, name)`, `set(object, name, value)`, `remove(object, name)` | Reads, writes or removes a property. |
+| `get_cached(object, edit site)`, `set_cached(object, edit site, value)` | Reads or writes through an inline cache. Keep a `Site("x")` for each place in a script that names x. |
+| `names(object)` | Lists the properties, in the order that they were added. |
+| `same_shape(a, b)` | Says whether two objects share a shape. |
+| `hold_shape(object)`, `release(handle)` | Keeps a shape alive with no object, until its handle is released. |
+| `new_object_with(handle, values)`, `has_shape(object, handle)`, `shape_names(handle)` | Makes an object of a held shape, tests for that shape, or lists its properties. |
+| `collect(roots)` | Drops the objects that the roots don't lead to, and the layout data that's then unused. |
+| `should_collect()` | Says whether the heap has grown enough for that to be worthwhile. |
+| `is_live(object)`, `stats()` | Says whether an object has been kept, or counts what the heap holds. |
+
+Nothing is collected until you call `collect`, so pass it every value that you still hold. An
+`Object` doesn't keep itself alive, and using one that was collected panics. Use objects and handles
+only with the heap that made them, since that isn't checked.
+
+## Speed and memory
+test/benchmark.stet prints these, here from one core of an x86-64 machine. They include the time for
+collections, and for building each name. To run it, use `stet build test/benchmark.stet -o tmp/benchmark`
+and then `tmp/benchmark`.
+
+| Work | Time for each | Peak memory |
+|-|-:|-:|
+| A read through a site | 3 ns | |
+| A read by name | 22 ns | |
+| 10 million short-lived objects of three properties | 32 ns | |
+| 10 million objects, each with a new name | 170 ns | 13 MB |
+| 500,000 names through an object that keeps the last 20 | 890 ns | 13 MB |
+| 50,000 names added to an object of 1,000, and removed | 4,200 ns | |
+| 2 million properties added to one object, and read | 900 ns | 236 MB |
+| 2 million live objects, made and traced ten times | 270 ns | 147 MB |
+
+Two things take longer on a wider object: starting a new branch of the tree copies the shape's
+names, and `remove` takes a step for each later property. A collection takes time in proportion to
+the objects, values and layout data in the heap.
+
+## What's proved, tested and checked
+**Proved:** pruning the tree keeps the empty shape, keeps any other shape exactly when it's marked as
+needed or has a child that's kept, and leaves the tree with just that many shapes. Marking the shapes
+of live objects and handles is only tested, and so is what the kept shapes contain.
+
+**Tested,** against a plain model on generated scripts, and on examples:
+- Live objects keep their properties, values and order, and just the reachable objects stay.
+- Objects share a shape exactly when they have the same names in the same order.
+- A collection leaves just the shapes and names that are needed. It leaves one list for each
+  surviving shape that has no child, and the list is as long as that shape.
+- A site gives the same answers as a lookup by name, across collections too.
+
+The benchmark also checks how much layout data is left after millions of invented names.
+
+**Checked at run time,** with a panic: using a collected object, giving `new_object_with` the wrong
+number of values, and any index or count that isn't proved to fit. Ids and lengths have 32 bits, so
+that includes a name of 4 GiB, and about four billion objects, shapes or names at once.

@@ -69,7 +69,7 @@ test "a dead branch is dropped, with its list and its names" {
   expect tree.names.count() == 3 and tree.names.find("x") is none
 }
 
-test "an ancestor gets its list back, trimmed, and extends it without a copy" {
+test "an ancestor gets its list back, trimmed, and extends it without starting another" {
   var tree = Tree.new(1)
   _ = tree.shape("abcdefghijklmnop")
   tree.keep_only(["ab", "abcdefghij"])
