@@ -118,3 +118,17 @@ test "every choice of needed shapes in a small tree leaves just what they use" {
     for list, size in longest { expect tree.lists.length(list) == size }
   }
 }
+
+// Among millions of shapes some hashes do collide, but no small test would meet one by chance.
+test "a child isn't confused with another shape that has the same hash" {
+  var tree = Tree.new(1)
+  _ = tree.shape("ax")
+  parent = tree.shape("a")
+  same_name = tree.shape("b")
+  same_parent = tree.shape("ay")
+  name = tree.intern("b")
+  hash = tree.child_hash(parent, name)
+  for other in [same_name, same_parent] { tree.later_children.add(hash, u32(other)) }
+  child = tree.with_name(parent, name)
+  expect tree.letters(child) == "ab" and tree.with_name(parent, name) == child
+}
