@@ -31,5 +31,5 @@
   until it's used.
 - A site keeps no shape or name alive. Two heaps can share one only if their seeds differ.
 - A handle that's dropped without `release` holds its shape for as long as the heap lasts.
-- Layout data and values shrink at each collection. The table of objects doesn't: it keeps about 28
+- Layout data and values shrink at each collection. The table of objects doesn't: it keeps 28 to 56
   bytes for each of the most objects that there have been at once, and reuses them.

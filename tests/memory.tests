@@ -1,0 +1,100 @@
+// Measures the memory that a heap really holds. `layout_bytes` only adds up sizes, so it can't see
+// a table that has been emptied and has kept its allocation.
+import runtime
+import shapes { Object, ObjectHeap }
+import tasks
+import ./values { Value, object_with }
+
+type Usage { held: Int, layout_bytes: Int }
+
+// Runs a script on a new heap, and returns what the heap has at the end.
+fn usage_after(script: fn(edit ObjectHeap<Value>)) -> Usage {
+  // The runtime only counts a task's memory if it has a limit.
+  tasks.isolated(limits: tasks.Limits { memory: 1 << 30 }, () => {
+    before = memory_left()
+    var heap = ObjectHeap<Value>.new(1)
+    script(edit heap)
+    held = before - memory_left()
+    Usage { held, layout_bytes: heap.stats().layout_bytes }
+  })
+}
+
+fn memory_left() -> Int {
+  runtime.read(:memory_left) else panic("this task has a memory limit")
+}
+
+fn object_of_width(edit heap: ObjectHeap<Value>, width: Int) -> Object {
+  object = heap.new_object()
+  for n in 0..width { heap.set(object, "kept {n}", :number(n)) }
+  object
+}
+
+type Garbage = descendants | branches | long_name | handles
+
+// This makes no new object, since the table of objects doesn't shrink.
+fn make_garbage(edit heap: ObjectHeap<Value>, doomed: Object, garbage: Garbage) {
+  match garbage {
+    :descendants => for n in 0..2000 { heap.set(doomed, "invented {n}", :number(n)) }
+    :branches => for n in 0..2000 {
+      heap.set(doomed, "invented {n}", :number(n))
+      _ = heap.remove(doomed, "invented {n}")
+    }
+    :long_name => heap.set(doomed, "n".repeat(10_000), :text("v".repeat(10_000)))
+    :handles => {
+      handles = List.filled_by(2000, _ => heap.hold_shape(doomed))
+      for handle in take handles { heap.release(handle) }
+    }
+  }
+}
+
+// The widths are on both sides of the one at which a list gets an index.
+test "a collection leaves just the memory that it would if there had been no garbage" {
+  width = each(0, 2, 8, 9, 10, 40)
+  garbage = each(Garbage.all)
+  usages = [false, true].map(has_garbage => usage_after((edit heap) => {
+    kept = object_of_width(edit heap, width)
+    _handle = heap.hold_shape(kept)
+    doomed = object_of_width(edit heap, width)
+    if has_garbage { make_garbage(edit heap, doomed, garbage) }
+    heap.collect([:object(kept)])
+  }))
+
+  expect usages[1] == usages[0]
+  expect usages[0].layout_bytes < usages[0].held < 1000 + 200 * width
+}
+
+// Each table is just past a size at which it doubles, so any spare room would show.
+test "after a collection, layout_bytes is the memory that the layout data holds" {
+  usage = usage_after((edit heap) => {
+    object = heap.new_object()
+    for n in 0..1030 {
+      heap.set(object, "name{n.zero_pad(4)}", :number(n))
+      _handle = heap.hold_shape(object)
+      _ = heap.remove(object, "name{n.zero_pad(4)}")
+    }
+
+    heap.collect([])
+  })
+
+  // This has as many handles, and no layout data.
+  handles_alone = usage_after((edit heap) => {
+    object = heap.new_object()
+    for _ in 0..1030 { _handle = heap.hold_shape(object) }
+    heap.collect([])
+  })
+
+  // The allocator adds some tens of bytes to each table. The smallest table here has 4 KB.
+  uncounted = (usage.held - handles_alone.held) - (usage.layout_bytes - handles_alone.layout_bytes)
+  expect 0 <= uncounted < 1000
+}
+
+test "collected objects leave only their entries behind, and those are reused" {
+  usages = [1, 5].map(rounds => usage_after((edit heap) => {
+    for _ in 0..rounds {
+      for n in 0..1025 { _ = object_with(edit heap, ["id", "invented {n}"]) }
+      heap.collect([])
+    }
+  }))
+
+  expect usages[1] == usages[0] and usages[0].held < 56 * 1025 + 300
+}
