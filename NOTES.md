@@ -29,7 +29,7 @@
 - Replacing a value keeps the property's place. One that's removed and set again goes last.
 - A reference to a collected object, in a root or a value, keeps nothing alive and isn't an error
   until it's used.
-- A site keeps no shape or name alive. Two heaps can share one only if their seeds differ.
+- A site keeps no shape or name alive.
 - A handle that's dropped without `release` holds its shape for as long as the heap lasts.
 - Layout data and values shrink at each collection. The table of objects doesn't: it keeps 28 to 56
   bytes for each of the most objects that there have been at once, and reuses them.

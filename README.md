@@ -58,6 +58,10 @@ Nothing is collected until you call `collect`, so pass it every value that you s
 `Object` doesn't keep itself alive, and using one that was collected panics. Use objects and handles
 only with the heap that made them, since that isn't checked.
 
+Heaps can share a `Site`. If two have the same seed, it tells their shapes apart by a 32-bit hash. So
+it could reach the wrong property for one pair of shapes in four billion, or for names that were chosen
+by someone who knows the seed. Give each heap its own random seed to avoid that.
+
 ## Speed and memory
 test/benchmark.stet prints these, here from one core of an x86-64 machine. They include the time for
 collections, and for building each name. To run it, use `stet build test/benchmark.stet -o tmp/benchmark`

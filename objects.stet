@@ -71,7 +71,7 @@ pub fn Objects.add(edit self, shape: ShapeId, take values: List<V>) -> Object {
 }
 
 // Gives an object one more value, and the shape that has a property for it.
-pub fn Objects.append(edit self, object: Object, shape: ShapeId, take value: V) {
+pub inline fn Objects.append(edit self, object: Object, shape: ShapeId, take value: V) {
   var entry = @entry(object)
   if entry.size < entry.capacity {
     @values[entry.start + entry.size] = value

@@ -46,8 +46,10 @@ pub data Stats {
   layout_bytes: Int,
 }
 
-// The seed keys the heap's hash tables, and changes no result. Use a random one, so that a script
-// can't slow the heap down by choosing names that collide.
+// The seed keys the heap's hashes. Use a new random one for each heap, so that a script can't
+// choose names that collide. Those only slow a heap down, unless it shares a Site with another that
+// has the same seed. Then the site tells their shapes apart by a 32-bit hash, and a collision would
+// make it read or write the wrong property.
 pub fn ObjectHeap.new(seed: u64) -> ObjectHeap<V> {
   ObjectHeap { objects: Objects<V>.new(), tree: Tree.new(seed) }
 }

@@ -27,6 +27,8 @@ pub fn Names.spelling(self, id: NameId) -> Str {
   @text[spelling.start..spelling.start + spelling.size]
 }
 
+pub fn Names.hash_of(self, id: NameId) -> u32 { @spellings[Int(id)].hash }
+
 pub fn Names.find(self, name: Str) -> NameId? { @find_hashed(name, @hash(name)) }
 
 // Returns the name's id, adding the name if it's new.
@@ -37,7 +39,7 @@ pub fn Names.intern(edit self, name: Str) -> NameId {
 
 // Adds a name that's new here, from a table with the same seed.
 pub fn Names.add_from(edit self, other: Names, id: NameId) -> NameId {
-  @add(other.spelling(id), other.spellings[Int(id)].hash)
+  @add(other.spelling(id), other.hash_of(id))
 }
 
 pub fn Names.shrink_to_fit(edit self) {

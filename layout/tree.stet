@@ -16,14 +16,16 @@ type Shape {
   name: NameId,
   size: u32,
   list: ListId,
+  // A hash of the properties' spellings and order, which doesn't depend on any id.
+  signature: u32,
   // Most shapes have one child, which is found here without hashing. It's `empty_shape` in a leaf.
   first_child: ShapeId = empty_shape,
 }
 
 pub type Tree {
   seed: u64,
-  // This changes whenever the ids do. It starts from the seed, so that it differs between trees
-  // too.
+  // This changes whenever the ids do. It starts from the seed, so that trees with different
+  // seeds differ in it too.
   pub readonly version: u64,
   shapes: List<Shape>,
   // Each shape that isn't a first child, by its parent and its name.
@@ -34,7 +36,14 @@ pub type Tree {
 
 pub fn Tree.new(seed: u64) -> Tree {
   var lists = Lists.new(seed)
-  root = Shape { parent: empty_shape, name: NameId(0), size: 0, list: lists.add_empty() }
+  root = Shape {
+    parent: empty_shape,
+    name: NameId(0),
+    size: 0,
+    list: lists.add_empty(),
+    signature: 0,
+  }
+
   Tree {
     seed,
     version: splitmix.mix(seed),
@@ -48,12 +57,14 @@ pub fn Tree.new(seed: u64) -> Tree {
 pub fn Tree.count(self) -> Size { @shapes.size }
 
 pub fn Tree.bytes(self) -> Int {
-  20 * @shapes.size + @later_children.bytes() + @lists.bytes() + @names.bytes()
+  24 * @shapes.size + @later_children.bytes() + @lists.bytes() + @names.bytes()
 }
 
 pub fn Tree.intern(edit self, name: Str) -> NameId { @names.intern(name) }
 
 pub fn Tree.size_of(self, id: ShapeId) -> u32 { @shapes[Int(id)].size }
+
+pub fn Tree.signature(self, id: ShapeId) -> u32 { @shapes[Int(id)].signature }
 
 pub fn Tree.slot_of(self, id: ShapeId, name: NameId) -> u32? {
   shape = @shapes[Int(id)]
@@ -72,7 +83,8 @@ pub fn Tree.with_name(edit self, id: ShapeId, name: NameId) -> ShapeId {
 
   parent = @shapes[Int(id)]
   list = @lists.extend(parent.list, parent.size, name)
-  @add(Shape { parent: id, name, size: parent.size + 1, list })
+  signature = hash_pair(@seed, parent.signature, @names.hash_of(name))
+  @add(Shape { parent: id, name, size: parent.size + 1, list, signature })
 }
 
 // Returns the shape that an object would have if it had never gained the property in this slot.
@@ -112,7 +124,11 @@ fn Tree.add(edit self, shape: Shape) -> ShapeId {
 }
 
 fn Tree.child_hash(self, parent: ShapeId, name: NameId) -> u32 {
-  u32.wrap(splitmix.mix(@seed ^ ((u64(parent) << 32) | u64(name))))
+  hash_pair(@seed, u32(parent), u32(name))
+}
+
+fn hash_pair(seed: u64, high: u32, low: u32) -> u32 {
+  u32.wrap(splitmix.mix(seed ^ ((u64(high) << 32) | u64(low))))
 }
 
 // Drops each shape that isn't marked as needed and has no descendant that is, with the names and
@@ -190,7 +206,7 @@ fn Tree.keep_shapes(edit self, survives: [Bool]) -> Renumbering {
     parent = new_ids[Int(shape.parent)] else panic("a survivor's parent survives")
     name = new_names[Int(shape.name)] else { @names.add_from(old_names, shape.name) }
     new_names[Int(shape.name)] = name
-    new_ids[id] = @add(Shape { parent, name, size: shape.size, list: shape.list })
+    new_ids[id] = @add(Shape { ..shape, parent, name, first_child: empty_shape })
   }
 
   @shapes.shrink_to_fit()

@@ -208,3 +208,20 @@ test "the heap agrees with the model over a long script" (seed: u64) {
   var rng = random.new(Int.wrap(seed))
   for _ in 0..200 { run.step(random_step(edit rng)) }
 }
+
+// The heaps have one seed, and collect together, so that a site can't tell them apart by those.
+test "two heaps that share their sites agree with the model" (seed: u64) {
+  set_time_limit(120s)
+  var runs = List.filled_by(2, _ => Run { heap: ObjectHeap<Value>.new(seed), alphabet: 3 })
+  var rng = random.new(Int.wrap(seed)), sites = Map<Text, Site>()
+  for _ in 0..200 {
+    step = random_step(edit rng)
+    chosen = rng.below(2)
+    for at, edit run in runs {
+      if at != chosen and step is not :collect { continue }
+      swap(edit run.sites, edit sites)
+      run.step(step)
+      swap(edit run.sites, edit sites)
+    }
+  }
+}

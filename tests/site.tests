@@ -30,8 +30,17 @@ test "a site finds a name that was unknown when it last looked" {
   expect heap.get_cached(object, edit y) == Value.number(1)
 }
 
-test "heaps with different seeds can share a site" {
-  var first = ObjectHeap<Value>.new(0), second = ObjectHeap<Value>.new(1), y = Site("y")
+test "two heaps can share a site, whether or not their seeds differ" {
+  var first = ObjectHeap<Value>.new(each(0, 1)), second = ObjectHeap<Value>.new(1), y = Site("y")
   expect first.get_cached(object_with(edit first, ["x", "y"]), edit y) == Value.text("y")
   expect second.get_cached(object_with(edit second, ["y", "x"]), edit y) == Value.text("y")
+}
+
+test "a site doesn't give an object the shape that its name led to in another heap" {
+  var first = ObjectHeap<Value>.new(7), second = ObjectHeap<Value>.new(7), y = Site("y")
+  first.set_cached(first.new_object(), edit y, :number(1))
+  if each(false, true) { _ = object_with(edit second, ["x"]) }
+  object = second.new_object()
+  second.set_cached(object, edit y, :number(2))
+  expect second.names(object) == ["y"] and second.get(object, "y") == Value.number(2)
 }
