@@ -11,11 +11,15 @@ type Bucket { hash: u32 = 0, id: u32 = no_id }
 pub type IdTable { buckets: List<Bucket>, size: Size }
 
 pub fn IdTable.new() -> IdTable {
+  claim result.lacks_zero()
+
   IdTable { buckets: List.filled(min_buckets, Bucket {}), size: 0 }
 }
 
 // Returns the id that was added with this hash and has the key that the caller is looking for.
 pub fn IdTable.find(self, hash: u32, has_key: fn(u32) -> Bool) -> u32? {
+  claim if result is some(id) { has_key(id) and (id != 0 or not @lacks_zero()) }
+
   mask = @buckets.size - 1
   var at = Int(hash) & mask
   loop {
@@ -29,6 +33,7 @@ pub fn IdTable.find(self, hash: u32, has_key: fn(u32) -> Bool) -> u32? {
 // Adds an id whose key isn't in the table yet.
 pub fn IdTable.add(edit self, hash: u32, id: u32) {
   require id != no_id
+  claim if (old self).lacks_zero() and id != 0 { @lacks_zero() }
 
   if 2 * @size == @buckets.size { @grow() }
   place(edit @buckets, Bucket { hash, id })
@@ -36,6 +41,11 @@ pub fn IdTable.add(edit self, hash: u32, id: u32) {
 }
 
 pub fn IdTable.bytes(self) -> Int { 8 * @buckets.size }
+
+// The tree relies on never finding its root, whose id is 0.
+pub spec fn IdTable.lacks_zero(self) -> Bool {
+  every bucket in @buckets { bucket.id != 0 }
+}
 
 fn IdTable.grow(edit self) {
   var larger = List.filled(2 * @buckets.size, Bucket {})

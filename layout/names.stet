@@ -9,9 +9,12 @@ pub type NameId = distinct u32
 type Spelling { start: Size, size: u32, hash: u32 }
 
 pub type Names { key: [u8; 16], text: Text, spellings: List<Spelling>, ids: IdTable }
+  claim every spelling in @spellings { spelling.start + spelling.size <= @text.size }
 
 // Scripts choose the names, so they're hashed with a key that the seed keeps unpredictable.
 pub fn Names.new(seed: u64) -> Names {
+  claim result.count() == 0
+
   var key = [u8(0); 16], state = seed
   key.store_le64(0, splitmix.next(edit state))
   key.store_le64(8, splitmix.next(edit state))
@@ -23,26 +26,41 @@ pub fn Names.count(self) -> Size { @spellings.size }
 pub fn Names.bytes(self) -> Int { @text.size + 16 * @spellings.size + @ids.bytes() }
 
 pub fn Names.spelling(self, id: NameId) -> Str {
+  claim Int(id) < @count() and result == @spelled(Int(id))
+
   spelling = @spellings[Int(id)]
   @text[spelling.start..spelling.start + spelling.size]
 }
 
 pub fn Names.hash_of(self, id: NameId) -> u32 { @spellings[Int(id)].hash }
 
-pub fn Names.find(self, name: Str) -> NameId? { @find_hashed(name, @hash(name)) }
+pub fn Names.find(self, name: Str) -> NameId? {
+  claim if result is some(id) { Int(id) < @count() and @spelled(Int(id)) == name }
+
+  @find_hashed(name, @hash(name))
+}
 
 // Returns the name's id, adding the name if it's new.
 pub fn Names.intern(edit self, name: Str) -> NameId {
+  claim Int(result) < @count() and @spelled(Int(result)) == name
+  claim @keeps_all_of(old self)
+
   hash = @hash(name)
   @find_hashed(name, hash) else { @add(name, hash) }
 }
 
 // Adds a name that's new here, from a table with the same seed.
 pub fn Names.add_from(edit self, other: Names, id: NameId) -> NameId {
+  claim Int(result) == (old self).count() and @count() == Int(result) + 1
+  claim @spelled(Int(result)) == other.spelled(Int(id))
+  claim @keeps_all_of(old self)
+
   @add(other.spelling(id), other.hash_of(id))
 }
 
 pub fn Names.shrink_to_fit(edit self) {
+  claim identical(self, old self)
+
   @text.shrink_to_fit()
   @spellings.shrink_to_fit()
 }
@@ -54,9 +72,26 @@ fn Names.find_hashed(self, name: Str, hash: u32) -> NameId? {
 }
 
 fn Names.add(edit self, name: Str, hash: u32) -> NameId {
+  claim Int(result) == (old self).count() and @count() == Int(result) + 1
+  claim @spelled(Int(result)) == name and @keeps_all_of(old self)
+
   id = u32(@spellings.size)
   @spellings.push(Spelling { start: @text.size, size: u32(name.size), hash })
   @text.add(name)
   @ids.add(hash, id)
   NameId(id)
+}
+
+// The claims above are written in these terms.
+
+// A name's bytes, or none of them if there's no such name.
+pub spec fn Names.spelled(self, id: Int) -> [u8] {
+  spelling = @spellings.get(id) else return []
+  @text.bytes[spelling.start..spelling.start + spelling.size]
+}
+
+// Each name that there was before still has its id.
+pub spec fn Names.keeps_all_of(self, before: Names) -> Bool {
+  @count() >= before.count()
+    and every id in 0..before.count() { @spelled(id) == before.spelled(id) }
 }

@@ -38,6 +38,8 @@ pub inline fn cached_slot(tree: Tree, id: ShapeId, edit site: Site) -> u32? {
 // `cached_slot` that found no slot.
 pub fn cached_child(edit tree: Tree, id: ShapeId, edit site: Site) -> ShapeId {
   require site.version == tree.version and site.shape.id == id and site.slot is none
+  proved require tree.is_valid()
+  claim tree.is_valid() and tree.keeps_all_of(old tree) and Int(result) < tree.count()
 
   if site.child is some(child) and child.is_in(tree) { return child.id }
   site.learn_child(edit tree, id)
@@ -52,6 +54,9 @@ fn Site.learn(edit self, tree: Tree, id: ShapeId) {
 }
 
 fn Site.learn_child(edit self, edit tree: Tree, id: ShapeId) -> ShapeId {
+  proved require tree.is_valid()
+  claim tree.is_valid() and tree.keeps_all_of(old tree) and Int(result) < tree.count()
+
   name = @known_name(tree) else { tree.intern(@name) }
   child = tree.with_name(id, name)
   @name_id = name

@@ -1,4 +1,6 @@
 // The tree of shapes. Each shape is its parent plus one property, and the root is the empty shape.
+part tree_rules
+
 import splitmix
 import ./id_table { IdTable }
 import ./lists { ListId, Lists }
@@ -35,6 +37,8 @@ pub type Tree {
 }
 
 pub fn Tree.new(seed: u64) -> Tree {
+  claim result.is_valid() and result.count() == 1
+
   var lists = Lists.new(seed)
   root = Shape {
     parent: empty_shape,
@@ -60,25 +64,42 @@ pub fn Tree.bytes(self) -> Int {
   24 * @shapes.size + @later_children.bytes() + @lists.bytes() + @names.bytes()
 }
 
-pub fn Tree.intern(edit self, name: Str) -> NameId { @names.intern(name) }
+pub fn Tree.intern(edit self, name: Str) -> NameId {
+  proved require @is_valid()
+  claim @is_valid() and @keeps_all_of(old self)
+  claim Int(result) < @names.count() and @names.spelled(Int(result)) == name
+
+  @names.intern(name)
+}
 
 pub fn Tree.size_of(self, id: ShapeId) -> u32 { @shapes[Int(id)].size }
 
 pub fn Tree.signature(self, id: ShapeId) -> u32 { @shapes[Int(id)].signature }
 
 pub fn Tree.slot_of(self, id: ShapeId, name: NameId) -> u32? {
+  claim if result is some(slot) { slot < @width(Int(id)) and @key(Int(id), slot) == Int(name) }
+
   shape = @shapes[Int(id)]
   @lists.find(shape.list, shape.size, name)
 }
 
 // Returns a shape's property names, in order.
 pub fn Tree.names_of(self, id: ShapeId) -> List<Text> {
+  claim result.size == @width(Int(id))
+  claim every slot, name in result { name == @property(Int(id), slot) }
+
   shape = @shapes[Int(id)]
   List.filled_by(shape.size, slot => Text(@names.spelling(@lists.name_at(shape.list, slot))))
 }
 
 // Returns the shape that an object has after it gains a property, which it mustn't have already.
 pub fn Tree.with_name(edit self, id: ShapeId, name: NameId) -> ShapeId {
+  proved require @is_valid()
+  claim @is_valid() and @keeps_all_of(old self)
+  claim Int(result) < @count() and @width(Int(result)) == @width(Int(id)) + 1
+  claim every slot in 0..@width(Int(id)) { @key(Int(result), slot) == @key(Int(id), slot) }
+  claim @key(Int(result), @width(Int(id))) == Int(name)
+
   if @child(id, name) is some(child) { return child }
 
   parent = @shapes[Int(id)]
@@ -89,10 +110,29 @@ pub fn Tree.with_name(edit self, id: ShapeId, name: NameId) -> ShapeId {
 
 // Returns the shape that an object would have if it had never gained the property in this slot.
 pub fn Tree.without_slot(edit self, id: ShapeId, slot: u32) -> ShapeId {
+  proved require @is_valid() and slot < @width(Int(id))
+  claim @is_valid() and @keeps_all_of(old self)
+  claim Int(result) < @count() and @width(Int(result)) == @width(Int(id)) - 1
+  claim every at in 0..@width(Int(result)) {
+    @key(Int(result), at) == @key(Int(id), if at < slot { at } else { at + 1 })
+  }
+
   shape = @shapes[Int(id)]
   var shorter = id
-  for _ in slot..shape.size { shorter = @shapes[Int(shorter)].parent }
+  for passed in slot..shape.size {
+    invariant Int(shorter) < @count() and @width(Int(shorter)) == shape.size - (passed - slot)
+    invariant every at in 0..@width(Int(shorter)) { @key(Int(shorter), at) == @key(Int(id), at) }
+
+    shorter = @shapes[Int(shorter)].parent
+  }
+
   for later in slot + 1..shape.size {
+    invariant @is_valid() and @keeps_all_of(old self) and @shapes[Int(id)].list == shape.list
+    invariant Int(shorter) < @count() and @width(Int(shorter)) == later - 1
+    invariant every at in 0..later - 1 {
+      @key(Int(shorter), at) == (old self).key(Int(id), if at < slot { at } else { at + 1 })
+    }
+
     shorter = @with_name(shorter, @lists.name_at(shape.list, later))
   }
 
@@ -100,6 +140,13 @@ pub fn Tree.without_slot(edit self, id: ShapeId, slot: u32) -> ShapeId {
 }
 
 fn Tree.child(self, parent: ShapeId, name: NameId) -> ShapeId? {
+  proved require @is_valid()
+  claim if result is some(child) {
+    0 < Int(child) < @count()
+      and @shapes[Int(child)].parent == parent
+      and @shapes[Int(child)].name == name
+  }
+
   first = @shapes[Int(parent)].first_child
   if first == empty_shape { return none }
   if @shapes[Int(first)].name == name { return first }
@@ -112,6 +159,19 @@ fn Tree.child(self, parent: ShapeId, name: NameId) -> ShapeId? {
 
 // Adds a shape, as a child of its parent.
 fn Tree.add(edit self, shape: Shape) -> ShapeId {
+  claim Int(result) == old @shapes.size and @shapes.size == Int(result) + 1
+  claim identical(@lists, old @lists) and identical(@names, old @names)
+  claim if (old @later_children).lacks_zero() and result != empty_shape {
+    @later_children.lacks_zero()
+  }
+
+  claim every id in 0..@shapes.size {
+    before = if id < Int(result) { (old @shapes)[id] } else { shape }
+    is_first = id == Int(shape.parent) and before.first_child == empty_shape
+    @shapes[id]
+      == Shape { ..before, first_child: if is_first { result } else { before.first_child } }
+  }
+
   id = u32(@shapes.size)
   @shapes.push(shape)
   if @shapes[Int(shape.parent)].first_child == empty_shape {
@@ -138,6 +198,8 @@ fn hash_pair(seed: u64, high: u32, low: u32) -> u32 {
 // That changes every id, so this returns each old shape's new id, or none if it was dropped.
 pub fn Tree.collect(edit self, take needed: List<Bool>) -> List<ShapeId?> {
   require needed.size == @count()
+  proved require @is_valid()
+  claim @is_valid() and @is_trimmed()
   claim result.size == old @shapes.size and result[0] == empty_shape
 
   // A shape survives exactly when it's needed, or has a child that survives.
@@ -150,6 +212,15 @@ pub fn Tree.collect(edit self, take needed: List<Bool>) -> List<ShapeId?> {
 
   // The tree has no other shapes.
   claim @shapes.size == result.count(id => id is not none)
+
+  // Each survivor has the properties that it had, and no two become one.
+  claim every id in 0..result.size {
+    if result[id] is some(new_id) {
+      Int(new_id) < @count() and @has_same(Int(new_id), old self, id)
+    }
+  }
+
+  claim keeps_order(result)
 
   mark_ancestors(@shapes, edit needed)
   renumbering = @keep_shapes(needed)
@@ -185,9 +256,13 @@ spec fn has_marked_child(shapes: [Shape], marks: [Bool], id: Int, first: Int) ->
 // Rebuilds the tree and its names from the survivors, which still refer to their old lists.
 fn Tree.keep_shapes(edit self, survives: [Bool]) -> Renumbering {
   require survives.size == @shapes.size
+  proved require @is_valid()
   claim result.shapes.size == survives.size and result.shapes[0] == empty_shape
   claim every id in 1..survives.size { (result.shapes[id] is not none) == survives[id] }
   claim @shapes.size == result.shapes.count(id => id is not none)
+  claim identical(@lists, old @lists) and @awaits_lists(result.names)
+  claim moves_shapes(result.shapes, old @shapes, @shapes) and keeps_order(result.shapes)
+  claim moves_names(result.names, old @names, @names)
 
   old_shapes = @shapes.take()
   old_names = replace(edit @names, Names.new(@seed))
@@ -199,6 +274,12 @@ fn Tree.keep_shapes(edit self, survives: [Bool]) -> Renumbering {
   new_ids[0] = empty_shape
   for id in 1..old_shapes.size {
     invariant @shapes.size == new_ids.count(each => each is not none)
+    invariant every later in id..new_ids.size { new_ids[later] is none }
+    invariant is_tree(@shapes) and @later_children.lacks_zero() and identical(@lists, old @lists)
+    invariant lists_agree(@shapes, @lists)
+    invariant @awaits_lists(new_names)
+    invariant moves_shapes(new_ids, old_shapes, @shapes) and keeps_order(new_ids)
+    invariant moves_names(new_names, old_names, @names)
 
     if not survives[id] { continue }
 
@@ -218,8 +299,18 @@ fn Tree.keep_shapes(edit self, survives: [Bool]) -> Renumbering {
 // first child's. That needn't be the list that it had. If it kept one that only dead shapes had
 // extended, a chain of n shapes that branched at each step would keep n lists and n * n / 2 names.
 fn Tree.hand_back_lists(edit self, new_names: [NameId?]) {
+  proved require @awaits_lists(new_names)
+  claim @is_valid() and @is_trimmed()
+  claim identical(@names, old @names) and same_but_for_lists(@shapes, old @shapes)
+  claim every id in 0..@shapes.size { @is_renamed(id, old self, new_names) }
+
   old_lists = replace(edit @lists, Lists.new(@seed))
   for id in reverse 0..@shapes.size {
+    invariant same_but_for_lists(@shapes, old @shapes)
+    invariant every left in 0..id { @shapes[left].list == (old @shapes)[left].list }
+    invariant every done in id..@shapes.size { @is_renamed(done, old self, new_names) }
+    invariant @lists.is_packed() and every list in 0..@lists.count() { @has_owner(list, id) }
+
     shape = @shapes[id]
     @shapes[id].list = if shape.first_child == empty_shape {
       @lists.add_trimmed(old_lists, shape.list, shape.size, new_names)

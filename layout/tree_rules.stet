@@ -1,0 +1,143 @@
+// The terms that the tree's claims are written in. None of this is compiled.
+part of tree
+
+// How many properties a shape has, or 0 if there's no such shape.
+pub spec fn Tree.width(self, id: Int) -> Int {
+  if 0 <= id < @shapes.size { @shapes[id].size } else { 0 }
+}
+
+// The id of the name in a shape's slot.
+pub spec fn Tree.key(self, id: Int, slot: Int) -> Int {
+  if 0 <= id < @shapes.size { @lists.word(Int(@shapes[id].list), slot) } else { -1 }
+}
+
+// How the name in a shape's slot is spelled.
+pub spec fn Tree.property(self, id: Int, slot: Int) -> [u8] { @names.spelled(@key(id, slot)) }
+
+// What each of the tree's public methods relies on, and leaves true.
+pub spec fn Tree.is_valid(self) -> Bool {
+  is_tree(@shapes)
+    and lists_agree(@shapes, @lists)
+    and @later_children.lacks_zero()
+    and (every id in 1..@shapes.size { @key(id, @width(id) - 1) == Int(@shapes[id].name) })
+    and every id in 0..@shapes.size {
+      every slot in 0..@width(id) { @key(id, slot) < @names.count() }
+    }
+}
+
+// Each shape has one more property than its parent, which comes before it. A shape that has any
+// children has one of them as its first child.
+spec fn is_tree(shapes: [Shape]) -> Bool {
+  shapes.size > 0
+    and shapes[0].size == 0
+    and (every id in 1..shapes.size {
+      parent = Int(shapes[id].parent)
+      parent < id
+        and shapes[id].size == shapes[parent].size + 1
+        and shapes[parent].first_child != empty_shape
+    })
+    and every id in 0..shapes.size {
+      child = Int(shapes[id].first_child)
+      child == 0 or (id < child < shapes.size and Int(shapes[child].parent) == id)
+    }
+}
+
+// Each shape's list is long enough for it, and starts with its parent's names.
+spec fn lists_agree(shapes: [Shape], lists: Lists) -> Bool {
+  (every shape in shapes {
+    Int(shape.list) < lists.count() and shape.size <= lists.size_of(Int(shape.list))
+  })
+    and every id in 1..shapes.size {
+      shape = shapes[id]
+      Int(shape.parent) < id and every slot in 0..shape.size - 1 {
+        lists.word(Int(shape.list), slot) == lists.word(Int(shapes[Int(shape.parent)].list), slot)
+      }
+    }
+}
+
+// Each shape and each name that there was before is still the same, under the same id.
+pub spec fn Tree.keeps_all_of(self, before: Tree) -> Bool {
+  @shapes.size >= before.shapes.size
+    and @names.keeps_all_of(before.names)
+    and every id in 0..before.shapes.size {
+      @width(id) == before.width(id)
+        and @shapes[id].list == before.shapes[id].list
+        and every slot in 0..before.width(id) { @key(id, slot) == before.key(id, slot) }
+    }
+}
+
+// A shape has the same properties, in the same order, as one in another tree.
+pub spec fn Tree.has_same(self, id: Int, other: Tree, other_id: Int) -> Bool {
+  @width(id) == other.width(other_id)
+    and every slot in 0..@width(id) { @property(id, slot) == other.property(other_id, slot) }
+}
+
+// Each list is just as long as a shape that uses it and has no child, and has no spare room. In a
+// valid tree, no shape is longer than its list.
+pub spec fn Tree.is_trimmed(self) -> Bool {
+  @lists.is_packed() and every list in 0..@lists.count() { @has_owner(list, 0) }
+}
+
+spec fn Tree.has_owner(self, list: Int, first: Int) -> Bool {
+  any id in max(first, 0)..@shapes.size {
+    shape = @shapes[id]
+    Int(shape.list) == list
+      and shape.size == @lists.size_of(list)
+      and shape.first_child == empty_shape
+  }
+}
+
+// The survivors' new ids are in the order of their old ones.
+pub spec fn keeps_order(new_ids: [ShapeId?]) -> Bool {
+  every later in 0..new_ids.size {
+    every earlier in 0..later {
+      if new_ids[earlier] is some(a) and new_ids[later] is some(b) { Int(a) < Int(b) }
+    }
+  }
+}
+
+// The rest describe the stages of a collection.
+
+// The shapes and the names have their new ids, but the lists still have the names' old ones.
+spec fn Tree.awaits_lists(self, new_names: [NameId?]) -> Bool {
+  is_tree(@shapes)
+    and lists_agree(@shapes, @lists)
+    and @later_children.lacks_zero()
+    and (every id in 1..@shapes.size {
+      renamed(new_names, @key(id, @width(id) - 1)) == Int(@shapes[id].name)
+    })
+    and every name in 0..new_names.size { renamed(new_names, name) < @names.count() }
+}
+
+// A name's new id, or -1 if it has none.
+spec fn renamed(new_names: [NameId?], name: Int) -> Int {
+  if 0 <= name < new_names.size and new_names[name] is some(id) { Int(id) } else { -1 }
+}
+
+spec fn moves_shapes(new_ids: [ShapeId?], before: [Shape], after: [Shape]) -> Bool {
+  new_ids.size == before.size and every id in 0..before.size {
+    if new_ids[id] is some(new_id) {
+      Int(new_id) < after.size
+        and after[Int(new_id)].size == before[id].size
+        and after[Int(new_id)].list == before[id].list
+    }
+  }
+}
+
+spec fn moves_names(new_names: [NameId?], before: Names, after: Names) -> Bool {
+  every name in 0..new_names.size {
+    if new_names[name] is some(id) { after.spelled(Int(id)) == before.spelled(name) }
+  }
+}
+
+spec fn same_but_for_lists(a: [Shape], b: [Shape]) -> Bool {
+  a.size == b.size and every id in 0..a.size { a[id] == Shape { ..b[id], list: a[id].list } }
+}
+
+// A shape's list has the names that it had before, under their new ids.
+spec fn Tree.is_renamed(self, id: Int, before: Tree, new_names: [NameId?]) -> Bool {
+  0 <= id < @shapes.size
+    and Int(@shapes[id].list) < @lists.count()
+    and @width(id) <= @lists.size_of(Int(@shapes[id].list))
+    and every slot in 0..@width(id) { @key(id, slot) == renamed(new_names, before.key(id, slot)) }
+}
