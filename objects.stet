@@ -14,7 +14,7 @@ const last_generation: u32 = 0xffff_ffff
 
 // A reference to an object. It stays the same for the object's whole life, but doesn't keep it
 // alive. Use it only with the heap that it came from.
-pub type Object { index: u32, generation: u32 }
+pub type Object { index: u32, generation: u32 } where generation % 2 == 0
 
 Object is Equal
 
@@ -26,8 +26,9 @@ pub type Tracer { pending: List<Object> }
 // Keeps an object alive through this collection. One that was already collected stays so.
 pub fn Tracer.keep(edit self, object: Object) { @pending.push(object) }
 
-// The object has `size` values from `start` on, and room for `capacity`. The generation counts the
-// objects that have been collected from this entry.
+// The object has `size` values from `start` on, and room for `capacity`. The generation goes up
+// when an object takes the entry and when it's collected. So it's odd in a vacant entry, and no
+// reference can lead there, even one from another heap.
 type Entry { start: Size, size: u32, capacity: u32, generation: u32, shape: ShapeId }
 
 pub type Objects<V: Traced> {
@@ -61,7 +62,7 @@ pub fn Objects.value(self, object: Object, slot: Int) -> edit V {
 // Adds an object, with a value for each of its shape's properties.
 pub fn Objects.add(edit self, shape: ShapeId, take values: List<V>) -> Object {
   index = @vacant.pop() else { u32(@entries.size) }
-  generation = if index < @entries.size { @entries[index].generation } else { 0 }
+  generation = if index < @entries.size { @entries[index].generation + 1 } else { 0 }
   size = u32(values.size)
   entry = Entry { start: @values.size, size, capacity: size, generation, shape }
   if index < @entries.size { @entries[index] = entry } else { @entries.push(entry) }

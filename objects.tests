@@ -62,3 +62,13 @@ test "an entry is retired before its generation can wrap around" {
   objects.collect([])
   expect objects.add(empty_shape, []).index == 1
 }
+
+test "a reference from another heap never leads to a vacant entry" {
+  var objects = Objects<Value>.new(), other = Objects<Value>.new()
+  _ = objects.add(empty_shape, [])
+  objects.collect([])
+  for _ in 0..3 {
+    expect not objects.is_live(other.add(empty_shape, []))
+    other.collect([])
+  }
+}
