@@ -1,5 +1,7 @@
 // Keeps objects and their values, and finds the ones that can still be reached. An object's shape
 // is just an id here, and its values are known by their slots.
+part object_rules
+
 import bitset { BitSet }
 import ./layout/tree { ShapeId }
 
@@ -41,7 +43,11 @@ pub type Objects<V: Traced> {
   values: List<V?>,
 }
 
-pub fn Objects.new() -> Objects<V> { Objects { entries: [], in_use: [], vacant: [], values: [] } }
+pub fn Objects.new() -> Objects<V> {
+  claim result.is_valid() and every object: Object { not result.is_live(object) }
+
+  Objects { entries: [], in_use: [], vacant: [], values: [] }
+}
 
 pub fn Objects.count(self) -> Size { @in_use.size }
 
@@ -61,6 +67,12 @@ pub fn Objects.value(self, object: Object, slot: Int) -> edit V {
 
 // Adds an object, with a value for each of its shape's properties.
 pub fn Objects.add(edit self, shape: ShapeId, take values: List<V>) -> Object {
+  proved require @is_valid()
+  claim @is_valid() and @keeps_others(old self, result)
+  claim @is_live(result) and not (old self).is_live(result)
+  claim @shape_of(result) == Int(shape) and @width(result) == values.size
+  claim every slot, value in values { identical(@value_at(result, slot), some(value)) }
+
   index = @vacant.pop() else { u32(@entries.size) }
   generation = if index < @entries.size { @entries[index].generation + 1 } else { 0 }
   size = u32(values.size)
@@ -73,6 +85,16 @@ pub fn Objects.add(edit self, shape: ShapeId, take values: List<V>) -> Object {
 
 // Gives an object one more value, and the shape that has a property for it.
 pub inline fn Objects.append(edit self, object: Object, shape: ShapeId, take value: V) {
+  proved require @is_valid()
+  spec width = (old self).width(object)
+  claim @is_valid() and @keeps_others(old self, object)
+  claim @is_live(object) and @shape_of(object) == Int(shape) and @width(object) == width + 1
+  claim every slot in 0..width {
+    identical(@value_at(object, slot), (old self).value_at(object, slot))
+  }
+
+  claim identical(@value_at(object, width), some(value))
+
   var entry = @entry(object)
   if entry.size < entry.capacity {
     @values[entry.start + entry.size] = value
@@ -89,28 +111,68 @@ pub inline fn Objects.append(edit self, object: Object, shape: ShapeId, take val
 
 // Takes a value out, moves the later ones down, and gives the object the shape that's left.
 pub fn Objects.remove(edit self, object: Object, shape: ShapeId, slot: Int) -> V {
+  proved require @is_valid() and slot >= 0
+  claim @is_valid() and @keeps_others(old self, object)
+  claim @is_live(object) and @shape_of(object) == Int(shape)
+  claim @width(object) == (old self).width(object) - 1
+  claim identical(some(result), (old self).value_at(object, slot))
+  claim every at in 0..@width(object) {
+    identical(
+      @value_at(object, at),
+      (old self).value_at(object, if at < slot { at } else { at + 1 }),
+    )
+  }
+
   entry = @entry(object)
   @entries[object.index] = Entry { ..entry, size: entry.size - 1, shape }
   edit rest = @values[entry.start + slot..entry.start + entry.size]
   value = rest[0].take() else panic("a slot in use has a value")
-  for at in 1..rest.size { rest.swap(at - 1, at) }
+  spec before = rest
+  for at in 1..rest.size {
+    invariant rest.size == before.size
+    invariant every done in 0..at - 1 { identical(rest[done], before[done + 1]) }
+    invariant every left in at..rest.size { identical(rest[left], before[left]) }
+
+    rest.swap(at - 1, at)
+  }
+
+  prove every at in 0..slot {
+    identical(@values[entry.start + at], (old @values)[entry.start + at])
+  }
+
+  prove every at in slot..entry.size - 1 {
+    identical(@values[entry.start + at], (old @values)[entry.start + at + 1])
+  }
+
   value
 }
 
 // Drops each object that the roots don't lead to, and packs the values of the rest together.
 pub fn Objects.collect(edit self, roots: [V]) {
+  proved require @is_valid()
+  claim @is_valid()
+  claim every object: Object {
+    if @is_live(object) {
+      @shape_of(object) == (old self).shape_of(object) and @keeps_values(old self, object)
+    }
+  }
+
   var tracer = Tracer { pending: [] }, reached = BitSet.new(), old_values = @values.take()
   for root in roots { root.trace(edit tracer) }
   while tracer.pending.pop() is some(object) {
+    invariant @has_moved(reached, old self)
+    invariant old_values.size == old @values.size
+    invariant every at, value in old_values { value is none or identical(value, (old @values)[at]) }
+
     if not @is_live(object) or not reached.add(object.index) { continue }
 
     entry = @entries[object.index]
     @entries[object.index] = Entry { ..entry, start: @values.size, capacity: entry.size }
-    for edit slot in old_values[entry.start..entry.start + entry.size] {
-      value = slot.take() else panic("a slot in use has a value")
-      value.trace(edit tracer)
-      @values.push(value)
-    }
+    move_and_trace(
+      edit old_values[entry.start..entry.start + entry.size],
+      edit @values,
+      edit tracer,
+    )
   }
 
   @sweep(reached)
@@ -118,18 +180,106 @@ pub fn Objects.collect(edit self, roots: [V]) {
 
 // Marks each shape that an object has.
 pub fn Objects.mark_shapes(self, edit needed: [Bool]) {
-  for index in @in_use { needed[Int(@entries[index].shape)] = true }
+  proved require @is_valid()
+  claim every shape in 0..needed.size {
+    needed[shape] == ((old needed)[shape] or @uses_shape(shape))
+  }
+
+  for at, index in @in_use {
+    invariant every shape in 0..needed.size {
+      if needed[shape] { (old needed)[shape] or @uses_shape(shape) }
+    }
+
+    invariant every shape in 0..needed.size {
+      if (old needed)[shape] { needed[shape] }
+    }
+
+    invariant every done in 0..at { needed.get(Int(@entries[@in_use[done]].shape)) == true }
+
+    spec object = Object { index, generation: @entries[index].generation }
+    prove @is_live(object) and @shape_of(object) == Int(@entries[index].shape)
+    needed[Int(@entries[index].shape)] = true
+  }
 }
 
 pub fn Objects.renumber_shapes(edit self, new_ids: [ShapeId?]) {
-  for index in @in_use {
+  proved require @is_valid()
+  claim @is_valid()
+  claim every object: Object {
+    @is_live(object) == (old self).is_live(object)
+      and if @is_live(object) {
+        @keeps_values(old self, object)
+          and new_ids.get((old self).shape_of(object)) is some(some(id))
+          and @shape_of(object) == Int(id)
+      }
+  }
+
+  for at, index in @in_use {
+    invariant @entries.size == old @entries.size
+    invariant every each, entry in @entries {
+      entry == Entry { ..(old @entries)[each], shape: entry.shape }
+    }
+
+    invariant every done in @in_use[..at] {
+      new_ids.get(Int((old @entries)[done].shape)) is some(some(id)) and @entries[done].shape == id
+    }
+
+    invariant every left in at..@in_use.size {
+      @entries[@in_use[left]] == (old @entries)[@in_use[left]]
+    }
+
     edit entry = @entries[index]
     entry.shape = new_ids[Int(entry.shape)] else panic("a live object's shape survives")
   }
 }
 
+// Takes each of an object's values out of its old place, and adds it to the end of `values`.
+fn move_and_trace<V: Traced>(edit source: [V?], edit values: List<V?>, edit tracer: Tracer) {
+  claim values.size == old values.size + source.size
+  claim every at in 0..old values.size { identical(values[at], (old values)[at]) }
+  claim every at in 0..source.size {
+    source[at] is none
+      and (old source)[at] is not none
+      and identical(values[old values.size + at], (old source)[at])
+  }
+
+  for edit slot in source {
+    value = slot.take() else panic("a slot in use has a value")
+    value.trace(edit tracer)
+    values.push(value)
+  }
+}
+
 fn Objects.sweep(edit self, reached: BitSet) {
-  for index in @in_use.take() {
+  proved require @lists_each_entry()
+  claim @lists_each_entry()
+    and identical(@values, old @values)
+    and @entries.size == old @entries.size
+  claim every index, entry in old @entries {
+    if entry.has_object() and not reached.has(index) {
+      not @entries[index].has_object()
+    } else {
+      @entries[index] == entry
+    }
+  }
+
+  for at, index in @in_use.take() {
+    spec all = old @in_use
+
+    invariant @entries.size == old @entries.size
+    invariant every each, entry in old @entries {
+      if all[..at].any(done => done == each) and not reached.has(each) {
+        not @entries[each].has_object()
+      } else {
+        @entries[each] == entry
+      }
+    }
+
+    invariant has_no_repeats(@in_use) and has_no_repeats(@vacant)
+    invariant every kept in @in_use { reached.has(kept) and all[..at].has(kept) }
+    invariant every done in all[..at] { not reached.has(done) or @in_use.has(done) }
+    invariant every free in @vacant { free < @entries.size and not @entries[free].has_object() }
+
     if reached.has(index) {
       @in_use.push(index)
     } else {
@@ -145,6 +295,18 @@ fn Objects.entry(self, object: Object) -> Entry {
 }
 
 fn Objects.move_to_larger_block(edit self, entry: Entry) -> Entry {
+  proved require entry.start + entry.size <= @values.size
+  claim identical(self, Objects { ..old self, values: @values })
+  claim result == Entry { ..entry, start: old @values.size, capacity: result.capacity }
+  claim entry.size < result.capacity and @values.size == result.end()
+  claim every at in 0..old @values.size {
+    entry.start <= at < entry.start + entry.size or identical(@values[at], (old @values)[at])
+  }
+
+  claim every slot in 0..entry.size {
+    identical(@values[result.start + slot], (old @values)[entry.start + slot])
+  }
+
   moved = Entry { ..entry, start: @values.size, capacity: max(min_capacity, 2 * entry.size) }
   for _ in 0..moved.capacity { @values.push(none) }
   for slot in 0..entry.size { @values.swap(entry.start + slot, moved.start + slot) }

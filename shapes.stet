@@ -27,7 +27,7 @@ pub unique type ObjectHeap<V: Traced> {
   next_handle: Int = 0,
   collect_at_bytes: Int = min_growth_bytes,
 }
-  claim @tree.is_valid()
+  claim @tree.is_valid() and @objects.is_valid()
 
 // The host's hold on a shape, which survives until the handle is given to `release`. Just dropping
 // the handle leaves the shape held. Use it only with the heap that it came from.
