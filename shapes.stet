@@ -6,6 +6,8 @@
 
 pub module
 
+part heap_rules
+
 import ./layout/site { cached_child, cached_slot }
 import ./layout/tree { ShapeId, Tree, empty_shape }
 import ./objects { Objects, value_bytes }
@@ -147,23 +149,67 @@ pub fn ObjectHeap.new_object_with(edit self, handle: ShapeHandle, take values: L
 // roots are the values that the host still holds, such as its stack and its globals. Nothing is
 // ever collected outside this call.
 pub fn ObjectHeap.collect(edit self, roots: [V]) {
+  // Every live object keeps its properties, their values and their order.
+  claim every object: Object {
+    if @is_live(object) { @is_unchanged(object, old self) }
+  }
+
+  // Objects that shared a shape still do, and no others.
+  claim every a: Object {
+    every b: Object {
+      if @is_live(a) and @is_live(b) {
+        (@objects.shape_of(a) == @objects.shape_of(b))
+          == ((old @objects).shape_of(a) == (old @objects).shape_of(b))
+      }
+    }
+  }
+
+  // Every handle still holds a shape with the same properties.
+  claim @keeps_handles(old self)
+
+  // A shape survives only if a live object, a handle or a surviving descendant needs it.
+  claim every shape in 1..@tree.count() {
+    @objects.uses_shape(shape) or holds_shape(@held, shape) or @tree.has_child(shape)
+  }
+
+  // Each list is trimmed to the longest part that a surviving shape uses, with no spare room.
+  claim @tree.is_trimmed()
+
+  // A name survives only if a surviving shape has it.
+  claim @tree.uses_every_name()
+
   @objects.collect(roots)
 
   var needed = List.filled(@tree.count(), false)
   @objects.mark_shapes(edit needed)
-  for _, shape in @held { needed[Int(shape)] = true }
+  mark_held(@held, edit needed)
 
   new_ids = @tree.collect(needed)
   @objects.renumber_shapes(new_ids)
-  for _, edit shape in @held {
-    shape = new_ids[Int(shape)] else panic("a held shape survives")
-  }
-
-  @held.shrink_to_fit()
+  renumber_held(edit @held, new_ids)
 
   // The next collection has to visit the roots and the handles again, as well as the survivors.
   work = @bytes() + value_bytes * (roots.size + @held.size)
   @collect_at_bytes = @bytes() + max(work, min_growth_bytes)
+}
+
+fn mark_held(held: Map<Int, ShapeId>, edit needed: [Bool]) {
+  claim every shape in 0..needed.size {
+    needed[shape] == ((old needed)[shape] or holds_shape(held, shape))
+  }
+
+  for _, shape in held { needed[Int(shape)] = true }
+}
+
+fn renumber_held(edit held: Map<Int, ShapeId>, new_ids: [ShapeId?]) {
+  claim every number: Int { held.has(number) == (old held).has(number) }
+  claim every number, shape in old held { Int(held[number]) == tree.moved(new_ids, Int(shape)) }
+
+  for _, edit shape in held {
+    shape = new_ids[Int(shape)] else panic("a held shape survives")
+  }
+
+  held.shrink_to_fit()
 }
 
 // Says whether the heap has about doubled since the last collection, and has grown by at least a

@@ -222,6 +222,14 @@ pub fn Tree.collect(edit self, take needed: List<Bool>) -> List<ShapeId?> {
 
   claim keeps_order(result)
 
+  // Each shape that's left was needed or has a child, and each name is one of theirs.
+  claim every new_id in 1..@count() {
+    @has_child(new_id)
+      or any id in 0..result.size { (old needed)[id] and moved(result, id) == new_id }
+  }
+
+  claim @uses_every_name()
+
   mark_ancestors(@shapes, edit needed)
   renumbering = @keep_shapes(needed)
   @hand_back_lists(renumbering.names)
@@ -262,7 +270,7 @@ fn Tree.keep_shapes(edit self, survives: [Bool]) -> Renumbering {
   claim @shapes.size == result.shapes.count(id => id is not none)
   claim identical(@lists, old @lists) and @awaits_lists(result.names)
   claim moves_shapes(result.shapes, old @shapes, @shapes) and keeps_order(result.shapes)
-  claim moves_names(result.names, old @names, @names)
+  claim moves_names(result.names, old @names, @names) and @uses_every_name()
 
   old_shapes = @shapes.take()
   old_names = replace(edit @names, Names.new(@seed))
@@ -279,7 +287,7 @@ fn Tree.keep_shapes(edit self, survives: [Bool]) -> Renumbering {
     invariant lists_agree(@shapes, @lists)
     invariant @awaits_lists(new_names)
     invariant moves_shapes(new_ids, old_shapes, @shapes) and keeps_order(new_ids)
-    invariant moves_names(new_names, old_names, @names)
+    invariant moves_names(new_names, old_names, @names) and @uses_every_name()
 
     if not survives[id] { continue }
 

@@ -87,6 +87,17 @@ spec fn Tree.has_owner(self, list: Int, first: Int) -> Bool {
   }
 }
 
+pub spec fn Tree.has_child(self, id: Int) -> Bool {
+  any child in 1..@shapes.size { Int(@shapes[child].parent) == id }
+}
+
+// Each name is the last property of some shape.
+pub spec fn Tree.uses_every_name(self) -> Bool {
+  every name in 0..@names.count() {
+    any id in 1..@shapes.size { Int(@shapes[id].name) == name }
+  }
+}
+
 // The survivors' new ids are in the order of their old ones.
 pub spec fn keeps_order(new_ids: [ShapeId?]) -> Bool {
   every later in 0..new_ids.size {
@@ -114,14 +125,25 @@ spec fn renamed(new_names: [NameId?], name: Int) -> Int {
   if 0 <= name < new_names.size and new_names[name] is some(id) { Int(id) } else { -1 }
 }
 
+// A shape's new id, or -1 if it has none.
+pub spec fn moved(new_ids: [ShapeId?], id: Int) -> Int {
+  if 0 <= id < new_ids.size and new_ids[id] is some(new_id) { Int(new_id) } else { -1 }
+}
+
+// The new shapes are just the old ones that have a new id.
 spec fn moves_shapes(new_ids: [ShapeId?], before: [Shape], after: [Shape]) -> Bool {
-  new_ids.size == before.size and every id in 0..before.size {
-    if new_ids[id] is some(new_id) {
-      Int(new_id) < after.size
-        and after[Int(new_id)].size == before[id].size
-        and after[Int(new_id)].list == before[id].list
+  new_ids.size == before.size
+    and (every id, shape in before {
+      new_id = moved(new_ids, id)
+      new_id < 0
+        or (new_id < after.size
+          and after[new_id].size == shape.size
+          and after[new_id].list == shape.list
+          and (id == 0 or Int(after[new_id].parent) == moved(new_ids, Int(shape.parent))))
+    })
+    and every new_id in 0..after.size {
+      any id in 0..before.size { moved(new_ids, id) == new_id }
     }
-  }
 }
 
 spec fn moves_names(new_names: [NameId?], before: Names, after: Names) -> Bool {
