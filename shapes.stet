@@ -30,6 +30,15 @@ pub unique type ObjectHeap<V: Traced> {
   collect_at_bytes: Int = min_growth_bytes,
 }
   claim @tree.is_valid() and @objects.is_valid()
+  // Each live object's shape is in the tree, and the object has one value for each property.
+  claim every object: Object {
+    if @objects.is_live(object) {
+      shape = @objects.shape_of(object)
+      shape < @tree.count() and @objects.width(object) == @tree.width(shape)
+    }
+  }
+  // So is each held shape, and no handle's number will be given out again.
+  claim every number, shape in @held { Int(shape) < @tree.count() and number < @next_handle }
 
 // The host's hold on a shape, which survives until the handle is given to `release`. Just dropping
 // the handle leaves the shape held. Use it only with the heap that it came from.
@@ -58,12 +67,24 @@ pub fn ObjectHeap.new(seed: u64) -> ObjectHeap<V> {
 }
 
 // Makes an object with no properties.
-pub fn ObjectHeap.new_object(edit self) -> Object { @objects.add(empty_shape, []) }
+pub fn ObjectHeap.new_object(edit self) -> Object {
+  claim @is_live(result) and not (old self).is_live(result) and @width(result) == 0
+  claim @changes_only(result, old self)
+
+  @objects.add(empty_shape, [])
+}
 
 // Returns false once the object has been collected.
 pub fn ObjectHeap.is_live(self, object: Object) -> Bool { @objects.is_live(object) }
 
 pub fn ObjectHeap.get(self, object: Object, name: Str) -> read V? {
+  // It never gives another property's value. That it finds each property is only tested.
+  claim if result is some(found) {
+    any slot in 0..@width(object) {
+      @property(object, slot) == name and identical(@objects.value_at(object, slot), some(found))
+    }
+  }
+
   shape = @objects.shape(object)
   slot = try @tree.slot_of(shape, try @tree.names.find(name))
   @objects.value(object, slot)
@@ -71,12 +92,21 @@ pub fn ObjectHeap.get(self, object: Object, name: Str) -> read V? {
 
 // Replaces a property's value, or adds the property after the object's others.
 pub fn ObjectHeap.set(edit self, object: Object, name: Str, take value: V) {
+  claim @changes_only(object, old self)
+  claim any slot in 0..@width(object) { @has_set(object, slot, name, value, old self) }
+
   shape = @objects.shape(object)
   id = @tree.intern(name)
   if @tree.slot_of(shape, id) is some(slot) {
     @objects.value(object, slot) = value
+    prove @objects.keeps_others(old @objects, object)
+    prove @changes_only(object, old self)
+    prove @has_set(object, slot, name, old value, old self)
   } else {
     @objects.append(object, @tree.with_name(shape, id), value)
+    prove @tree.keeps_all_of(old @tree)
+    prove @changes_only(object, old self)
+    prove @has_set(object, (old self).width(object), name, old value, old self)
   }
 }
 
@@ -89,6 +119,8 @@ pub fn ObjectHeap.get_cached(self, object: Object, edit at: Site) -> read V? {
 
 // The same as `set` for the site's name, and quicker if the site last saw this object's shape.
 pub fn ObjectHeap.set_cached(edit self, object: Object, edit at: Site, take value: V) {
+  claim @changes_only(object, old self)
+
   shape = @objects.shape(object)
   if cached_slot(@tree, shape, edit at) is some(slot) {
     @objects.value(object, slot) = value
@@ -100,6 +132,13 @@ pub fn ObjectHeap.set_cached(edit self, object: Object, edit at: Site, take valu
 // Removes a property and returns its value. The others keep their order, and the object gets the
 // shape that they lead to, so this takes a step for each property after the one that's removed.
 pub fn ObjectHeap.remove(edit self, object: Object, name: Str) -> V? {
+  claim @changes_only(object, old self)
+  claim if result is some(value) {
+    any slot in 0..=@width(object) { @has_removed(object, slot, name, value, old self) }
+  } else {
+    identical(self, old self)
+  }
+
   shape = @objects.shape(object)
   slot = try @tree.slot_of(shape, try @tree.names.find(name))
   @objects.remove(object, @tree.without_slot(shape, slot), slot)
@@ -107,6 +146,9 @@ pub fn ObjectHeap.remove(edit self, object: Object, name: Str) -> V? {
 
 // Returns an object's property names, in the order that it gained them.
 pub fn ObjectHeap.names(self, object: Object) -> List<Text> {
+  claim result.size == @width(object)
+    and every slot, name in result { name == @property(object, slot) }
+
   @tree.names_of(@objects.shape(object))
 }
 
@@ -116,6 +158,9 @@ pub fn ObjectHeap.same_shape(self, a: Object, b: Object) -> Bool {
 
 // Keeps the shape that an object has now, whatever happens to the object.
 pub fn ObjectHeap.hold_shape(edit self, object: Object) -> ShapeHandle {
+  claim @held.get(result.number) is some(shape) and Int(shape) == @objects.shape_of(object)
+  claim not (old @held).has(result.number) and @changes_only_handle(result.number, old self)
+
   number = @next_handle
   @held[number] = @objects.shape(object)
   @next_handle += 1
@@ -124,6 +169,7 @@ pub fn ObjectHeap.hold_shape(edit self, object: Object) -> ShapeHandle {
 
 pub fn ObjectHeap.release(edit self, take handle: ShapeHandle) {
   require @held.has(handle.number)
+  claim not @held.has(handle.number) and @changes_only_handle(handle.number, old self)
 
   @held.swap_remove(handle.number)
 }
@@ -140,6 +186,10 @@ pub fn ObjectHeap.shape_names(self, handle: ShapeHandle) -> List<Text> {
 // Makes an object of a held shape without looking up any name, as for an object literal. It panics
 // unless there's one value for each of the shape's properties.
 pub fn ObjectHeap.new_object_with(edit self, handle: ShapeHandle, take values: List<V>) -> Object {
+  claim @is_live(result) and not (old self).is_live(result) and @changes_only(result, old self)
+  claim @held.get(handle.number) is some(shape) and Int(shape) == @objects.shape_of(result)
+  claim every slot, value in values { identical(@objects.value_at(result, slot), some(value)) }
+
   shape = @held[handle.number]
   if values.size != @tree.size_of(shape) { panic("a new object needs one value for each property") }
   @objects.add(shape, values)

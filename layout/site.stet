@@ -24,7 +24,12 @@ type Seen { id: ShapeId, signature: u32 }
 
 fn Seen.of(tree: Tree, id: ShapeId) -> Seen { Seen { id, signature: tree.signature(id) } }
 
-fn Seen.is_in(self, tree: Tree) -> Bool { Int(@id) < tree.count() and self == Seen.of(tree, @id) }
+// The sizes are compared so that even a collision can't give an object too few or too many slots.
+fn Seen.can_follow(self, tree: Tree, parent: ShapeId) -> Bool {
+  Int(@id) < tree.count()
+    and self == Seen.of(tree, @id)
+    and Int(tree.size_of(@id)) == Int(tree.size_of(parent)) + 1
+}
 
 pub fn Site.new(take name: Text) -> Site { Site { name } }
 
@@ -40,8 +45,9 @@ pub fn cached_child(edit tree: Tree, id: ShapeId, edit site: Site) -> ShapeId {
   require site.version == tree.version and site.shape.id == id and site.slot is none
   proved require tree.is_valid()
   claim tree.is_valid() and tree.keeps_all_of(old tree) and Int(result) < tree.count()
+  claim tree.width(Int(result)) == tree.width(Int(id)) + 1
 
-  if site.child is some(child) and child.is_in(tree) { return child.id }
+  if site.child is some(child) and child.can_follow(tree, id) { return child.id }
   site.learn_child(edit tree, id)
 }
 
@@ -56,6 +62,7 @@ fn Site.learn(edit self, tree: Tree, id: ShapeId) {
 fn Site.learn_child(edit self, edit tree: Tree, id: ShapeId) -> ShapeId {
   proved require tree.is_valid()
   claim tree.is_valid() and tree.keeps_all_of(old tree) and Int(result) < tree.count()
+  claim tree.width(Int(result)) == tree.width(Int(id)) + 1
 
   name = @known_name(tree) else { tree.intern(@name) }
   child = tree.with_name(id, name)
