@@ -1,4 +1,4 @@
-// The terms that the claims about objects are written in. None of this is compiled.
+// The terms that the claims about objects are written in. Nothing calls any of this.
 part of objects
 
 // How many values an object has.
@@ -100,4 +100,105 @@ spec fn Objects.has_moved(self, reached: BitSet, before: Objects<V>) -> Bool {
           and every b in 0..a { not reached.has(b) or entry.is_apart_from(@entries[b]) }
       }
     }
+}
+
+// A tracer has been given this object, and hasn't visited it yet.
+pub spec fn Tracer.has(self, target: Object) -> Bool { @pending.has(target) }
+
+// A claim can't make a call that edits its argument, so this makes it on a copy. To a proof, the
+// result is none if that call doesn't return.
+fn after_tracing<V: Traced>(value: V, tracer: Tracer) -> Tracer? {
+  var after = copy tracer
+  value.trace(edit after)
+  after
+}
+
+// Every call of the host's `trace` on this value keeps the target.
+pub spec fn refers_to<V: Traced>(value: V, target: Object) -> Bool {
+  opaque
+
+  every tracer: Tracer {
+    if after_tracing(value, tracer) is some(after) { after.pending.has(target) }
+  }
+}
+
+// The host's `trace` does nothing to a tracer but add the objects that its value refers to.
+pub spec fn is_traced_plainly<V: Traced>() -> Bool {
+  every value: V {
+    every tracer: Tracer {
+      if after_tracing(value, tracer) is some(after) {
+        every target: Object {
+          after.pending.has(target) == (tracer.pending.has(target) or refers_to(value, target))
+        }
+      }
+    }
+  }
+}
+
+// One of an object's values refers to the target.
+spec fn Objects.links(self, object: Object, target: Object) -> Bool {
+  any slot in 0..@width(object) {
+    @value_at(object, slot) is some(value) and refers_to(value, target)
+  }
+}
+
+// A set has each live object that a root or one of its own live members refers to.
+pub spec fn Objects.is_closed(self, roots: [V], set: [Object]) -> Bool {
+  (every target: Object {
+    if @is_live(target) and any root in roots { refers_to(root, target) } { set.has(target) }
+  })
+    and every object: Object {
+      every target: Object {
+        if set.has(object) and @is_live(object) and @is_live(target) and @links(object, target) {
+          set.has(target)
+        }
+      }
+    }
+}
+
+// What a root or a survivor refers to has survived, so every reachable object has. And the
+// survivors are in every set that's closed, so no other object has.
+pub spec fn Objects.keeps_just_reachable(self, roots: [V], before: Objects<V>) -> Bool {
+  (every target: Object {
+    if before.is_live(target) and any root in roots { refers_to(root, target) } { @is_live(target) }
+  })
+    and (every object: Object {
+      every target: Object {
+        if @is_live(object) and before.is_live(target) and before.links(object, target) {
+          @is_live(target)
+        }
+      }
+    })
+    and every set: List<Object> {
+      if before.is_closed(roots, set) {
+        every object: Object {
+          if @is_live(object) { set.has(object) }
+        }
+      }
+    }
+}
+
+// Whatever a root or a reached object refers to has been reached too, or is pending.
+spec fn Objects.is_tracing(self, roots: [V], reached: BitSet, pending: [Object]) -> Bool {
+  (every target: Object {
+    if @is_live(target) and any root in roots { refers_to(root, target) } {
+      reached.has(target.index) or pending.has(target)
+    }
+  })
+    and every object: Object {
+      every target: Object {
+        if @is_live(object)
+            and reached.has(object.index)
+            and @is_live(target)
+            and @links(object, target) {
+          reached.has(target.index) or pending.has(target)
+        }
+      }
+    }
+}
+
+spec fn Objects.has_traced_within(self, set: [Object], reached: BitSet, pending: [Object]) -> Bool {
+  every object: Object {
+    if @is_live(object) and (reached.has(object.index) or pending.has(object)) { set.has(object) }
+  }
 }

@@ -157,15 +157,28 @@ pub fn Objects.collect(edit self, roots: [V]) {
     }
   }
 
+  // The survivors are the least set that has what the roots and its own members refer to.
+  claim if is_traced_plainly<V>() { @keeps_just_reachable(roots, old self) }
+
   var tracer = Tracer { pending: [] }, reached = BitSet.new(), old_values = @values.take()
-  for root in roots { root.trace(edit tracer) }
+  trace_roots(roots, edit tracer)
   while tracer.pending.pop() is some(object) {
     invariant @has_moved(reached, old self)
+    invariant if is_traced_plainly<V>() { (old self).is_tracing(roots, reached, tracer.pending) }
+    invariant if is_traced_plainly<V>() {
+      every set: List<Object> {
+        if (old self).is_closed(roots, set) {
+          (old self).has_traced_within(set, reached, tracer.pending)
+        }
+      }
+    }
+
     invariant old_values.size == old @values.size
     invariant every at, value in old_values { value is none or identical(value, (old @values)[at]) }
 
     if not @is_live(object) or not reached.add(object.index) { continue }
 
+    spec waiting = tracer.pending
     entry = @entries[object.index]
     @entries[object.index] = Entry { ..entry, start: @values.size, capacity: entry.size }
     move_and_trace(
@@ -173,6 +186,12 @@ pub fn Objects.collect(edit self, roots: [V]) {
       edit @values,
       edit tracer,
     )
+
+    prove if is_traced_plainly<V>() {
+      every target: Object {
+        tracer.pending.has(target) == (waiting.has(target) or (old self).links(object, target))
+      }
+    }
   }
 
   @sweep(reached)
@@ -233,6 +252,29 @@ pub fn Objects.renumber_shapes(edit self, new_ids: [ShapeId?]) {
   }
 }
 
+fn trace_roots<V: Traced>(roots: [V], edit tracer: Tracer) {
+  claim if is_traced_plainly<V>() {
+    every target: Object {
+      tracer.pending.has(target)
+        == ((old tracer).pending.has(target) or any root in roots { refers_to(root, target) })
+    }
+  }
+
+  for at, root in roots {
+    invariant if is_traced_plainly<V>() {
+      every target: Object {
+        tracer.pending.has(target)
+          == ((old tracer).pending.has(target)
+            or any done in 0..at { refers_to(roots[done], target) })
+      }
+    }
+
+    spec before = tracer
+    root.trace(edit tracer)
+    prove after_tracing(root, before) == tracer
+  }
+}
+
 // Takes each of an object's values out of its old place, and adds it to the end of `values`.
 fn move_and_trace<V: Traced>(edit source: [V?], edit values: List<V?>, edit tracer: Tracer) {
   claim values.size == old values.size + source.size
@@ -243,9 +285,29 @@ fn move_and_trace<V: Traced>(edit source: [V?], edit values: List<V?>, edit trac
       and identical(values[old values.size + at], (old source)[at])
   }
 
-  for edit slot in source {
+  claim if is_traced_plainly<V>() {
+    every target: Object {
+      tracer.pending.has(target)
+        == ((old tracer).pending.has(target) or any at in 0..source.size {
+          (old source)[at] is some(value) and refers_to(value, target)
+        })
+    }
+  }
+
+  for at, edit slot in source {
+    invariant if is_traced_plainly<V>() {
+      every target: Object {
+        tracer.pending.has(target)
+          == ((old tracer).pending.has(target) or any done in 0..at {
+            (old source)[done] is some(value) and refers_to(value, target)
+          })
+      }
+    }
+
     value = slot.take() else panic("a slot in use has a value")
+    spec before = tracer
     value.trace(edit tracer)
+    prove after_tracing(value, before) == tracer
     values.push(value)
   }
 }

@@ -10,7 +10,7 @@ part heap_rules
 
 import ./layout/site { cached_child, cached_slot }
 import ./layout/tree { ShapeId, Tree, empty_shape }
-import ./objects { Objects, value_bytes }
+import ./objects { Objects, is_traced_plainly, value_bytes }
 
 pub type Object = objects.Object
 pub type Site = site.Site
@@ -199,6 +199,9 @@ pub fn ObjectHeap.new_object_with(edit self, handle: ShapeHandle, take values: L
 // roots are the values that the host still holds, such as its stack and its globals. Nothing is
 // ever collected outside this call.
 pub fn ObjectHeap.collect(edit self, roots: [V]) {
+  // The objects that stay are just those that the roots lead to.
+  claim if is_traced_plainly<V>() { @objects.keeps_just_reachable(roots, old @objects) }
+
   // Every live object keeps its properties, their values and their order.
   claim every object: Object {
     if @is_live(object) { @is_unchanged(object, old self) }
