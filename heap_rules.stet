@@ -9,6 +9,9 @@ spec fn ObjectHeap.property(self, object: Object, slot: Int) -> [u8] {
   @tree.property(@objects.shape_of(object), slot)
 }
 
+// An object has been collected, and its entry has moved on.
+pub spec fn ObjectHeap.has_expired(self, object: Object) -> Bool { @objects.has_expired(object) }
+
 // An object was live before, and has the properties and values that it had then, in the same order.
 spec fn ObjectHeap.is_unchanged(self, object: Object, before: ObjectHeap<V>) -> Bool {
   @objects.keeps_values(before.objects, object)

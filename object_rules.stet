@@ -29,6 +29,18 @@ pub spec fn Objects.keeps_values(self, before: Objects<V>, object: Object) -> Bo
     }
 }
 
+// An object's entry has moved on to a later generation, so the object isn't live.
+pub spec fn Objects.has_expired(self, object: Object) -> Bool {
+  object.index < @entries.size and object.generation < @entries[object.index].generation
+}
+
+// If this holds across a change, an object that had expired still has, and one that was live is
+// either live or has expired.
+pub spec fn Objects.generations_only_grew(self, before: Objects<V>) -> Bool {
+  @entries.size >= before.entries.size
+    and every index, entry in before.entries { @entries[index].generation >= entry.generation }
+}
+
 // Apart from one, the same objects are live as before, with the same shapes and values.
 pub spec fn Objects.keeps_others(self, before: Objects<V>, changed: Object) -> Bool {
   every object: Object {

@@ -42,6 +42,7 @@ pub type Objects<V: Traced> {
   // moved away.
   values: List<V?>,
 }
+  claim every method except [value] { @generations_only_grew(old self) }
 
 pub fn Objects.new() -> Objects<V> {
   claim result.is_valid() and every object: Object { not result.is_live(object) }

@@ -1,5 +1,6 @@
 // This file is only here for its proofs. The heap's claim about which objects stay has a condition
-// on the host's `trace`. This shows that an ordinary one meets it, and so what the claim comes to.
+// on the host's `trace`. This shows that an ordinary one meets it, and then proves rules that span
+// several calls.
 import ./objects { is_traced_plainly }
 import ./shapes { Object, ObjectHeap, Traced, Tracer }
 
@@ -49,4 +50,36 @@ pub fn collect_without_roots(edit heap: ObjectHeap<Value>) {
 
   proof value_is_traced_plainly()
   heap.collect([])
+}
+
+pub type Change =
+  | new_object
+  | set(Object, Text, Value)
+  | remove(Object, Text)
+  | collect(List<Value>)
+
+// An object that's been collected never comes back, however its entry is reused.
+pub fn collect_then_change(
+  edit heap: ObjectHeap<Value>,
+  roots: [Value],
+  object: Object,
+  changes: [Change],
+) -> Bool {
+  claim result
+
+  if not heap.is_live(object) { return true }
+  heap.collect(roots)
+  if heap.is_live(object) { return true }
+  for change in changes {
+    invariant heap.has_expired(object)
+
+    match change {
+      :new_object => _ = heap.new_object()
+      :set(other, name, value) => heap.set(other, name, value)
+      :remove(other, name) => _ = heap.remove(other, name)
+      :collect(later_roots) => heap.collect(later_roots)
+    }
+  }
+
+  not heap.is_live(object)
 }

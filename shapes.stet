@@ -39,6 +39,8 @@ pub unique type ObjectHeap<V: Traced> {
   }
   // So is each held shape, and no handle's number will be given out again.
   claim every number, shape in @held { Int(shape) < @tree.count() and number < @next_handle }
+  // A reference to a collected object never leads to another, as proved.stet spells out.
+  claim every method { @objects.generations_only_grew(old @objects) }
 
 // The host's hold on a shape, which survives until the handle is given to `release`. Just dropping
 // the handle leaves the shape held. Use it only with the heap that it came from.
