@@ -56,9 +56,12 @@ pub spec fn Objects.keeps_others(self, before: Objects<V>, changed: Object) -> B
 pub spec fn Objects.is_valid(self) -> Bool {
   @lists_each_entry() and every a, entry in @entries {
     if entry.has_object() {
-      entry.size <= entry.capacity and entry.end() <= @values.size and every b in 0..a {
-        not @entries[b].has_object() or entry.is_apart_from(@entries[b])
-      }
+      entry.size <= entry.capacity
+        and entry.is_filled(@values)
+        and entry.end() <= @values.size
+        and every b in 0..a {
+          not @entries[b].has_object() or entry.is_apart_from(@entries[b])
+        }
     }
   }
 }
@@ -86,6 +89,10 @@ spec fn has_no_repeats(indexes: [u32]) -> Bool {
 spec fn Entry.has_object(self) -> Bool { @generation % 2 == 0 }
 
 spec fn Entry.end(self) -> Int { @start + @capacity }
+
+spec fn Entry.is_filled<V: Traced>(self, values: [V?]) -> Bool {
+  @start + @size <= values.size and every at in @start..@start + @size { values[at] is not none }
+}
 
 spec fn Entry.is_apart_from(self, other: Entry) -> Bool {
   @capacity == 0 or other.capacity == 0 or @end() <= other.start or other.end() <= @start

@@ -174,6 +174,10 @@ pub fn Objects.collect(edit self, roots: [V]) {
       }
     }
 
+    invariant every index, entry in old @entries {
+      if entry.has_object() and not reached.has(index) { entry.is_filled(old_values) }
+    }
+
     invariant old_values.size == old @values.size
     invariant every at, value in old_values { value is none or identical(value, (old @values)[at]) }
 
@@ -224,6 +228,12 @@ pub fn Objects.mark_shapes(self, edit needed: [Bool]) {
 
 pub fn Objects.renumber_shapes(edit self, new_ids: [ShapeId?]) {
   proved require @is_valid()
+
+  // Each live object's shape has survived, so the panic below can't happen.
+  proved require every object: Object {
+    if @is_live(object) { tree.moved(new_ids, @shape_of(object)) >= 0 }
+  }
+
   claim @is_valid()
   claim every object: Object {
     @is_live(object) == (old self).is_live(object)
@@ -278,6 +288,7 @@ fn trace_roots<V: Traced>(roots: [V], edit tracer: Tracer) {
 
 // Takes each of an object's values out of its old place, and adds it to the end of `values`.
 fn move_and_trace<V: Traced>(edit source: [V?], edit values: List<V?>, edit tracer: Tracer) {
+  proved require every value in source { value is not none }
   claim values.size == old values.size + source.size
   claim every at in 0..old values.size { identical(values[at], (old values)[at]) }
   claim every at in 0..source.size {

@@ -257,6 +257,8 @@ fn mark_held(held: Map<Int, ShapeId>, edit needed: [Bool]) {
 }
 
 fn renumber_held(edit held: Map<Int, ShapeId>, new_ids: [ShapeId?]) {
+  // Each handle's shape has survived, so the panic below can't happen.
+  proved require every _, shape in held { tree.moved(new_ids, Int(shape)) >= 0 }
   claim every number: Int { held.has(number) == (old held).has(number) }
   claim every number, shape in old held { Int(held[number]) == tree.moved(new_ids, Int(shape)) }
 

@@ -243,6 +243,7 @@ type Renumbering { shapes: List<ShapeId?>, names: List<NameId?> }
 // Going from the last shape to the first settles each one before its parent.
 fn mark_ancestors(shapes: [Shape], edit marks: [Bool]) {
   require marks.size == shapes.size
+  proved require every id in 1..shapes.size { Int(shapes[id].parent) < id }
   claim every id in 0..shapes.size {
     marks[id] == ((old marks)[id] or has_marked_child(shapes, marks, id, id + 1))
   }
@@ -265,6 +266,10 @@ spec fn has_marked_child(shapes: [Shape], marks: [Bool], id: Int, first: Int) ->
 fn Tree.keep_shapes(edit self, survives: [Bool]) -> Renumbering {
   require survives.size == @shapes.size
   proved require @is_valid()
+  proved require every id in 1..survives.size {
+    if survives[id] { survives[Int(@shapes[id].parent)] }
+  }
+
   claim result.shapes.size == survives.size and result.shapes[0] == empty_shape
   claim every id in 1..survives.size { (result.shapes[id] is not none) == survives[id] }
   claim @shapes.size == result.shapes.count(id => id is not none)
@@ -292,6 +297,9 @@ fn Tree.keep_shapes(edit self, survives: [Bool]) -> Renumbering {
     if not survives[id] { continue }
 
     shape = old_shapes[id]
+
+    // So the panic can't happen.
+    prove new_ids[Int(shape.parent)] is not none
     parent = new_ids[Int(shape.parent)] else panic("a survivor's parent survives")
     name = new_names[Int(shape.name)] else { @names.add_from(old_names, shape.name) }
     new_names[Int(shape.name)] = name

@@ -117,6 +117,9 @@ spec fn Tree.awaits_lists(self, new_names: [NameId?]) -> Bool {
     and (every id in 1..@shapes.size {
       renamed(new_names, @key(id, @width(id) - 1)) == Int(@shapes[id].name)
     })
+    and (every id in 0..@shapes.size {
+      every slot in 0..@width(id) { renamed(new_names, @key(id, slot)) >= 0 }
+    })
     and every name in 0..new_names.size { renamed(new_names, name) < @names.count() }
 }
 
