@@ -72,3 +72,13 @@ test "a reference from another heap never leads to a vacant entry" {
     other.collect([])
   }
 }
+
+test "objects that grow in turns leave behind room in proportion to their size" {
+  var objects = Objects<Value>.new()
+  both = [objects.add(empty_shape, []), objects.add(empty_shape, [])]
+  for n in 0..300 {
+    for object in both { objects.append(object, empty_shape, :number(n)) }
+  }
+
+  expect objects.values.size <= 4 * 600
+}

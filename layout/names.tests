@@ -16,3 +16,7 @@ test "two names with one hash are told apart" {
   expect names.find_hashed("", 7) == empty and names.find_hashed("é", 7) == accented
   expect names.find_hashed("e", 7) is none
 }
+
+test "the seed keys the hash" {
+  expect Set.of([u64(0), 1, 2, 1 << 63].map(seed => Names.new(seed).hash("x"))).size == 4
+}

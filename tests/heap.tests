@@ -44,6 +44,22 @@ test "invented names leave nothing behind, even when the last of them survives" 
   expect heap.stats() == fresh.stats() and heap.stats().layout_bytes < 300
 }
 
+// The model's objects have at most 20 properties, and finding one by name isn't proved.
+test "wide objects find each property, and no other, after their lists are trimmed" (seed: u64) {
+  var heap = ObjectHeap<Value>.new(seed)
+  names = List.filled_by(400, n => "p{n}")
+  _ = object_with(edit heap, names.reversed().map(name => name[..]))
+  widths = [9, 100, 300, 400]
+  objects = widths.map(width => object_with(edit heap, names[..width].map(name => name[..])))
+  heap.collect(objects[..3].map(object => Value.object(object)))
+  expect heap.stats() is Stats { shapes: 301, lists: 1, list_entries: 300, names: 300, .. }
+  for at, object in objects[..3] {
+    for slot, name in names {
+      expect heap.get(object, name) == if slot < widths[at] { some(Value.text(name)) } else { none }
+    }
+  }
+}
+
 test "a very long chain of objects is traced to its end" {
   var heap = ObjectHeap<Value>.new(1)
   last = object_with(edit heap, ["end"])
@@ -126,4 +142,19 @@ test "a heap that's all live is collected less and less often" {
   }
 
   expect 1 <= collections <= 4
+}
+
+test "dead objects make a collection due, even if they have no layout data" {
+  var heap = ObjectHeap<Value>.new(1)
+  for _ in 0..50_000 { _ = heap.new_object() }
+  expect heap.should_collect()
+  heap.collect([])
+  expect not heap.should_collect()
+}
+
+test "a host with very many roots is asked to collect less often" {
+  var heap = ObjectHeap<Value>.new(1)
+  heap.collect(List.filled(200_000, Value.number(0)))
+  for _ in 0..50_000 { _ = heap.new_object() }
+  expect not heap.should_collect()
 }
