@@ -1,9 +1,9 @@
 // Keeps objects and their values, and finds the ones that can still be reached. An object's shape
 // is just an id here, and its values are known by their slots.
-part object_rules
+part rules/objects
 
 import bitset { BitSet }
-import ./layout/tree { ShapeId }
+import ./tree { ShapeId }
 
 const min_capacity = 4
 
@@ -44,30 +44,30 @@ pub type Objects<V: Traced> {
 }
   claim every method except [value] { @generations_only_grew(old self) }
 
-pub fn Objects.new() -> Objects<V> {
+internal fn Objects.new() -> Objects<V> {
   claim result.is_valid() and every object: Object { not result.is_live(object) }
 
   Objects { entries: [], in_use: [], vacant: [], values: [] }
 }
 
-pub fn Objects.count(self) -> Size { @in_use.size }
+internal fn Objects.count(self) -> Size { @in_use.size }
 
 // Roughly the memory that the objects take, which a collection could give back or reuse.
-pub fn Objects.bytes(self) -> Int { 28 * @in_use.size + value_bytes * @values.size }
+internal fn Objects.bytes(self) -> Int { 28 * @in_use.size + value_bytes * @values.size }
 
-pub fn Objects.is_live(self, object: Object) -> Bool {
+internal fn Objects.is_live(self, object: Object) -> Bool {
   @entries.get(object.index) is some(entry) and entry.generation == object.generation
 }
 
-pub fn Objects.shape(self, object: Object) -> ShapeId { @entry(object).shape }
+internal fn Objects.shape(self, object: Object) -> ShapeId { @entry(object).shape }
 
-pub fn Objects.value(self, object: Object, slot: Int) -> edit V {
+internal fn Objects.value(self, object: Object, slot: Int) -> edit V {
   entry = @entry(object)
   @values[entry.start..entry.start + entry.size][slot] else panic("a slot in use has a value")
 }
 
 // Adds an object, with a value for each of its shape's properties.
-pub fn Objects.add(edit self, shape: ShapeId, take values: List<V>) -> Object {
+internal fn Objects.add(edit self, shape: ShapeId, take values: List<V>) -> Object {
   proved require @is_valid()
   claim @is_valid() and @keeps_others(old self, result)
   claim @is_live(result) and not (old self).is_live(result)
@@ -85,7 +85,7 @@ pub fn Objects.add(edit self, shape: ShapeId, take values: List<V>) -> Object {
 }
 
 // Gives an object one more value, and the shape that has a property for it.
-pub inline fn Objects.append(edit self, object: Object, shape: ShapeId, take value: V) {
+internal inline fn Objects.append(edit self, object: Object, shape: ShapeId, take value: V) {
   proved require @is_valid()
   spec width = (old self).width(object)
   claim @is_valid() and @keeps_others(old self, object)
@@ -111,7 +111,7 @@ pub inline fn Objects.append(edit self, object: Object, shape: ShapeId, take val
 }
 
 // Takes a value out, moves the later ones down, and gives the object the shape that's left.
-pub fn Objects.remove(edit self, object: Object, shape: ShapeId, slot: Int) -> V {
+internal fn Objects.remove(edit self, object: Object, shape: ShapeId, slot: Int) -> V {
   proved require @is_valid() and slot >= 0
   claim @is_valid() and @keeps_others(old self, object)
   claim @is_live(object) and @shape_of(object) == Int(shape)
@@ -149,7 +149,7 @@ pub fn Objects.remove(edit self, object: Object, shape: ShapeId, slot: Int) -> V
 }
 
 // Drops each object that the roots don't lead to, and packs the values of the rest together.
-pub fn Objects.collect(edit self, roots: [V]) {
+internal fn Objects.collect(edit self, roots: [V]) {
   proved require @is_valid()
   claim @is_valid()
   claim every object: Object {
@@ -203,7 +203,7 @@ pub fn Objects.collect(edit self, roots: [V]) {
 }
 
 // Marks each shape that an object has.
-pub fn Objects.mark_shapes(self, edit needed: [Bool]) {
+internal fn Objects.mark_shapes(self, edit needed: [Bool]) {
   proved require @is_valid()
   claim every shape in 0..needed.size {
     needed[shape] == ((old needed)[shape] or @uses_shape(shape))
@@ -226,7 +226,7 @@ pub fn Objects.mark_shapes(self, edit needed: [Bool]) {
   }
 }
 
-pub fn Objects.renumber_shapes(edit self, new_ids: [ShapeId?]) {
+internal fn Objects.renumber_shapes(edit self, new_ids: [ShapeId?]) {
   proved require @is_valid()
 
   // Each live object's shape has survived, so the panic below can't happen.

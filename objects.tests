@@ -1,4 +1,4 @@
-import ./layout/tree { empty_shape }
+import ./tree { empty_shape }
 
 type Value = number(Int) | link(Object)
 

@@ -6,10 +6,10 @@
 
 pub module
 
-part heap_rules
+part rules/heap
 
-import ./layout/site { cached_child, cached_slot }
-import ./layout/tree { ShapeId, Tree, empty_shape }
+import ./site { cached_child, cached_slot }
+import ./tree { ShapeId, Tree, empty_shape }
 import ./objects { Objects, is_traced_plainly, value_bytes }
 
 pub type Object = objects.Object

@@ -106,10 +106,6 @@ pub fn Lists.add_trimmed(
   used: u32,
   new_names: [NameId?],
 ) -> ListId {
-  proved require every slot in 0..used {
-    new_names.get(other.word(Int(list), slot)) is some(some(_))
-  }
-
   claim Int(result) == (old self).count() and @count() == Int(result) + 1
   claim @size_of(Int(result)) == used
   claim every slot in 0..used {

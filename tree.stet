@@ -1,10 +1,10 @@
 // The tree of shapes. Each shape is its parent plus one property, and the root is the empty shape.
-part tree_rules
+part rules/tree
 
 import splitmix
-import ./id_table { IdTable }
-import ./lists { ListId, Lists }
-import ./names { NameId, Names }
+import ./layout/id_table { IdTable }
+import ./layout/lists { ListId, Lists }
+import ./layout/names { NameId, Names }
 
 // A parent's id is always less than its children's.
 pub type ShapeId = distinct u32
@@ -36,7 +36,7 @@ pub type Tree {
   pub readonly names: Names,
 }
 
-pub fn Tree.new(seed: u64) -> Tree {
+internal fn Tree.new(seed: u64) -> Tree {
   claim result.is_valid() and result.count() == 1
 
   var lists = Lists.new(seed)
@@ -58,13 +58,13 @@ pub fn Tree.new(seed: u64) -> Tree {
   }
 }
 
-pub fn Tree.count(self) -> Size { @shapes.size }
+internal fn Tree.count(self) -> Size { @shapes.size }
 
-pub fn Tree.bytes(self) -> Int {
+internal fn Tree.bytes(self) -> Int {
   24 * @shapes.size + @later_children.bytes() + @lists.bytes() + @names.bytes()
 }
 
-pub fn Tree.intern(edit self, name: Str) -> NameId {
+internal fn Tree.intern(edit self, name: Str) -> NameId {
   proved require @is_valid()
   claim @is_valid() and @keeps_all_of(old self)
   claim Int(result) < @names.count() and @names.spelled(Int(result)) == name
@@ -72,11 +72,11 @@ pub fn Tree.intern(edit self, name: Str) -> NameId {
   @names.intern(name)
 }
 
-pub fn Tree.size_of(self, id: ShapeId) -> u32 { @shapes[Int(id)].size }
+internal fn Tree.size_of(self, id: ShapeId) -> u32 { @shapes[Int(id)].size }
 
-pub fn Tree.signature(self, id: ShapeId) -> u32 { @shapes[Int(id)].signature }
+internal fn Tree.signature(self, id: ShapeId) -> u32 { @shapes[Int(id)].signature }
 
-pub fn Tree.slot_of(self, id: ShapeId, name: NameId) -> u32? {
+internal fn Tree.slot_of(self, id: ShapeId, name: NameId) -> u32? {
   claim if result is some(slot) { slot < @width(Int(id)) and @key(Int(id), slot) == Int(name) }
 
   shape = @shapes[Int(id)]
@@ -84,7 +84,7 @@ pub fn Tree.slot_of(self, id: ShapeId, name: NameId) -> u32? {
 }
 
 // Returns a shape's property names, in order.
-pub fn Tree.names_of(self, id: ShapeId) -> List<Text> {
+internal fn Tree.names_of(self, id: ShapeId) -> List<Text> {
   claim result.size == @width(Int(id))
   claim every slot, name in result { name == @property(Int(id), slot) }
 
@@ -93,7 +93,7 @@ pub fn Tree.names_of(self, id: ShapeId) -> List<Text> {
 }
 
 // Returns the shape that an object has after it gains a property, which it mustn't have already.
-pub fn Tree.with_name(edit self, id: ShapeId, name: NameId) -> ShapeId {
+internal fn Tree.with_name(edit self, id: ShapeId, name: NameId) -> ShapeId {
   proved require @is_valid()
   claim @is_valid() and @keeps_all_of(old self)
   claim Int(result) < @count() and @width(Int(result)) == @width(Int(id)) + 1
@@ -109,7 +109,7 @@ pub fn Tree.with_name(edit self, id: ShapeId, name: NameId) -> ShapeId {
 }
 
 // Returns the shape that an object would have if it had never gained the property in this slot.
-pub fn Tree.without_slot(edit self, id: ShapeId, slot: u32) -> ShapeId {
+internal fn Tree.without_slot(edit self, id: ShapeId, slot: u32) -> ShapeId {
   proved require @is_valid() and slot < @width(Int(id))
   claim @is_valid() and @keeps_all_of(old self)
   claim Int(result) < @count() and @width(Int(result)) == @width(Int(id)) - 1
@@ -196,7 +196,7 @@ fn hash_pair(seed: u64, high: u32, low: u32) -> u32 {
 //
 // The survivors are packed into new tables, or one late survivor would keep a large table alive.
 // That changes every id, so this returns each old shape's new id, or none if it was dropped.
-pub fn Tree.collect(edit self, take needed: List<Bool>) -> List<ShapeId?> {
+internal fn Tree.collect(edit self, take needed: List<Bool>) -> List<ShapeId?> {
   require needed.size == @count()
   proved require @is_valid()
   claim @is_valid() and @is_trimmed()
@@ -329,6 +329,11 @@ fn Tree.hand_back_lists(edit self, new_names: [NameId?]) {
 
     shape = @shapes[id]
     @shapes[id].list = if shape.first_child == empty_shape {
+      // Each of its names has survived, so `add_trimmed` can't panic for lack of one.
+      prove every slot in 0..shape.size {
+        renamed(new_names, old_lists.word(Int(shape.list), slot)) >= 0
+      }
+
       @lists.add_trimmed(old_lists, shape.list, shape.size, new_names)
     } else {
       @shapes[Int(shape.first_child)].list

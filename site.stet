@@ -1,5 +1,5 @@
 // Inline caches, which skip the lookup when one place in a script keeps meeting the same shape.
-import ./names { NameId }
+import ./layout/names { NameId }
 import ./tree { ShapeId, Tree, empty_shape }
 
 // A property name, and what was last learned about it. A site keeps no shape or name alive, and
@@ -34,14 +34,14 @@ fn Seen.can_follow(self, tree: Tree, parent: ShapeId) -> Bool {
 pub fn Site.new(take name: Text) -> Site { Site { name } }
 
 // Returns the slot that the site's name has in a shape.
-pub inline fn cached_slot(tree: Tree, id: ShapeId, edit site: Site) -> u32? {
+internal inline fn cached_slot(tree: Tree, id: ShapeId, edit site: Site) -> u32? {
   if site.version != tree.version or site.shape != Seen.of(tree, id) { site.learn(tree, id) }
   site.slot
 }
 
 // Returns the shape that an object has after it gains the site's name. It follows a call of
 // `cached_slot` that found no slot.
-pub fn cached_child(edit tree: Tree, id: ShapeId, edit site: Site) -> ShapeId {
+internal fn cached_child(edit tree: Tree, id: ShapeId, edit site: Site) -> ShapeId {
   require site.version == tree.version and site.shape.id == id and site.slot is none
   proved require tree.is_valid()
   claim tree.is_valid() and tree.keeps_all_of(old tree) and Int(result) < tree.count()
