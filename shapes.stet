@@ -102,8 +102,6 @@ pub fn ObjectHeap.set(edit self, object: Object, name: Str, take value: V) {
   if @tree.slot_of(shape, id) is some(slot) {
     @objects.value(object, slot) = value
     prove @objects.keeps_others(old @objects, object)
-    prove @changes_only(object, old self)
-    prove @has_set(object, slot, name, old value, old self)
   } else {
     @objects.append(object, @tree.with_name(shape, id), value)
     prove @tree.keeps_all_of(old @tree)

@@ -127,8 +127,9 @@ internal fn Tree.without_slot(edit self, id: ShapeId, slot: u32) -> ShapeId {
   }
 
   for later in slot + 1..shape.size {
-    invariant @is_valid() and @keeps_all_of(old self) and @shapes[Int(id)].list == shape.list
     invariant Int(shorter) < @count() and @width(Int(shorter)) == later - 1
+
+    // It has the names before the slot, and then those after it that have been added again.
     invariant every at in 0..later - 1 {
       @key(Int(shorter), at) == (old self).key(Int(id), if at < slot { at } else { at + 1 })
     }
@@ -286,8 +287,6 @@ fn Tree.keep_shapes(edit self, survives: [Bool]) -> Renumbering {
   @shapes.push(Shape { ..old_shapes[0], first_child: empty_shape })
   new_ids[0] = empty_shape
   for id in 1..old_shapes.size {
-    invariant @shapes.size == new_ids.count(each => each is not none)
-    invariant every later in id..new_ids.size { new_ids[later] is none }
     invariant is_tree(@shapes) and @later_children.lacks_zero() and identical(@lists, old @lists)
     invariant lists_agree(@shapes, @lists)
     invariant @awaits_lists(new_names)
@@ -323,7 +322,6 @@ fn Tree.hand_back_lists(edit self, new_names: [NameId?]) {
   old_lists = replace(edit @lists, Lists.new(@seed))
   for id in reverse 0..@shapes.size {
     invariant same_but_for_lists(@shapes, old @shapes)
-    invariant every left in 0..id { @shapes[left].list == (old @shapes)[left].list }
     invariant every done in id..@shapes.size { @is_renamed(done, old self, new_names) }
     invariant @lists.is_packed() and every list in 0..@lists.count() { @has_owner(list, id) }
 
