@@ -2,7 +2,7 @@
 // on the host's `trace`. This shows that an ordinary one meets it, and then proves rules that span
 // several calls.
 import ./objects { is_traced_plainly }
-import ./shapes { Object, ObjectHeap, Traced, Tracer }
+import ./shapes { Object, ObjectHeap, Site, Traced, Tracer }
 
 pub type Value = number(Int) | object(Object) | pair(Object, Object) | array(List<Object>)
 
@@ -52,30 +52,42 @@ pub fn collect_without_roots(edit heap: ObjectHeap<Value>) {
   heap.collect([])
 }
 
-pub type Change =
+pub type Change<V: Traced> =
   | new_object
-  | set(Object, Text, Value)
+  | new_object_like(Object, List<V>)
+  | set(Object, Text, V)
+  | set_cached(Object, Site, V)
   | remove(Object, Text)
-  | collect(List<Value>)
+  | collect(List<V>)
 
-// An object that's been collected never comes back, however its entry is reused.
-pub fn collect_then_change(
-  edit heap: ObjectHeap<Value>,
-  roots: [Value],
+// An object that's been collected never comes back, however its entry is reused. This is generic,
+// and makes every call that changes a heap, so that their claims are proved for any type of value.
+pub fn collect_then_change<V: Traced>(
+  edit heap: ObjectHeap<V>,
+  roots: [V],
   object: Object,
-  changes: [Change],
+  take changes: List<Change<V>>,
 ) -> Bool {
   claim result
 
   if not heap.is_live(object) { return true }
   heap.collect(roots)
   if heap.is_live(object) { return true }
-  for change in changes {
+  for change in take changes {
     invariant heap.has_expired(object)
 
-    match change {
+    match take change {
       :new_object => _ = heap.new_object()
+      :new_object_like(other, values) => {
+        handle = heap.hold_shape(other)
+        _ = heap.new_object_with(handle, values)
+        heap.release(handle)
+      }
       :set(other, name, value) => heap.set(other, name, value)
+      :set_cached(other, site, value) => {
+        var at = site
+        heap.set_cached(other, edit at, value)
+      }
       :remove(other, name) => _ = heap.remove(other, name)
       :collect(later_roots) => heap.collect(later_roots)
     }

@@ -102,6 +102,7 @@ pub fn ObjectHeap.set(edit self, object: Object, name: Str, take value: V) {
   if @tree.slot_of(shape, id) is some(slot) {
     @objects.value(object, slot) = value
     prove @objects.keeps_others(old @objects, object)
+    prove @has_set(object, slot, name, old value, old self)
   } else {
     @objects.append(object, @tree.with_name(shape, id), value)
     prove @tree.keeps_all_of(old @tree)
