@@ -10,6 +10,9 @@
   shape of those that gained just its remaining properties, in that order.
 - **What does a host handle hold?** Here it's a shape. The host keeps objects alive by passing them
   to `collect` as roots.
+- **May the package ask its users for `Random`?** Here it doesn't, so that it needs no grant. With
+  it, each heap could have an identity apart from its seed, and a site that's shared by heaps with
+  one seed wouldn't rest on a 32-bit hash.
 
 ## Rules that must always hold
 1. A collection never changes a live object: it keeps its properties, their values and their order.
@@ -21,8 +24,10 @@
    and otherwise it's dropped.
 5. After a collection, each list is just as long as the longest surviving shape that uses it, and
    that shape can extend it again without starting another.
-6. However many property names a script has invented, the layout data that a collection leaves
-   depends only on what is still in use.
+6. However many property names a script has invented, the layout data that a collection leaves,
+   and the memory that it holds, depend only on what is still in use.
+7. A site gives the same answers as a lookup by name, within the limit that README.md gives for heaps
+   that have the same seed.
 
 ## Other rules
 - A name is any text, even an empty one. Names that look like numbers get no special order.

@@ -59,8 +59,8 @@ Nothing is collected until you call `collect`, so pass it every value that you s
 only with the heap that made them, since that isn't checked.
 
 Heaps can share a `Site`. If two have the same seed, it tells their shapes apart by a 32-bit hash. So
-it could reach the wrong property for one pair of shapes in four billion, or for names that were chosen
-by someone who knows the seed. Give each heap its own random seed to avoid that.
+it could reach the wrong property for one pair of shapes in four billion, or for names chosen by
+someone who knows the seed. Give each heap its own random seed to avoid that.
 
 ## Speed and memory
 test/benchmark.stet prints these, here from one core of an x86-64 machine. They include the time for
@@ -75,7 +75,7 @@ and then `tmp/benchmark`.
 | 10 million objects, each with a new name | 170 ns | 13 MB |
 | 500,000 names through an object that keeps the last 20 | 890 ns | 13 MB |
 | 50,000 names added to an object of 1,000, and removed | 4,200 ns | |
-| 2 million properties added to one object, and read | 900 ns | 236 MB |
+| 2 million properties added to one object, and read | 900 ns | 307 MB |
 | 2 million live objects, made and traced ten times | 270 ns | 147 MB |
 
 Two things take longer on a wider object: starting a new branch of the tree copies the shape's
@@ -83,16 +83,46 @@ names, and `remove` takes a step for each later property. A collection takes tim
 the objects, values and layout data in the heap.
 
 ## What's proved, tested and checked
-**Proved:** pruning the tree keeps the empty shape, keeps any other shape exactly when it's marked as
-needed or has a child that's kept, and leaves the tree with just that many shapes. Marking the shapes
-of live objects and handles is only tested, and so is what the kept shapes contain.
+The claims are in shapes.stet and proved.stet, and rules/ defines their terms. They're proved for any
+type of value, and a program that imports the package doesn't have to prove them again.
+
+**Proved of a collection:**
+- Every object that stays keeps its properties, their values and their order, and every handle's
+  shape keeps its properties. Objects share a shape afterward exactly when they did before.
+- The objects that stay are just those that the roots lead to, as your `trace` reports it. That's on
+  the condition that `trace` only calls `keep` for its value's objects, as the one above does.
+- The shapes that stay are just the empty one, those of live objects and handles, and their ancestors.
+  A name stays only if one of those shapes has it.
+- Each list is just as long as the longest surviving shape that uses it. It has no spare slots, and
+  nothing is left between the lists.
+- A collected object never becomes live again, however its entry is reused.
+
+**Proved of the other calls:**
+- Making or changing one object changes no other object, and no handle's properties, though they share
+  lists. Holding or releasing a shape changes no object and no other handle.
+- Every live object has one value for each of its properties, and `names` lists those in order.
+- `set` stores the value under its name, in that name's slot or a new last one, and leaves the
+  object's other properties alone. `remove` takes out just the property whose value it returns, and
+  the rest keep their order. `get` never returns another property's value.
+
+**Where the proofs stop:**
+- Finding things through the hash tables is only tested. So it isn't proved that `get` and `remove`
+  find a property that's there, that `set` never adds a name twice, or that objects with the same
+  names come to share a shape.
+- What a site reads, and what it writes to its own object, is only tested.
+- The claims are about calls that return. It's proved that a collection never finds a shape, name or
+  value that it needs to be gone. It isn't proved that a call ends, or that it never panics otherwise.
+- The claims are about the tables' sizes. The memory that's really held is only tested.
 
 **Tested,** against a plain model on generated scripts, and on examples:
-- Live objects keep their properties, values and order, and just the reachable objects stay.
+- Each property is found by its name, and no other is, in objects of up to 300 properties.
 - Objects share a shape exactly when they have the same names in the same order.
-- A collection leaves just the shapes and names that are needed. It leaves one list for each
-  surviving shape that has no child, and the list is as long as that shape.
-- A site gives the same answers as a lookup by name, across collections too.
+- A collection leaves one list for each surviving shape that has no child, and that shape extends it
+  without starting another.
+- A site gives the same answers as a lookup by name, across collections, and between two heaps.
+- By the runtime's count, a collection leaves the same memory as if there had been no dead shapes,
+  names or handles, and `layout_bytes` is then within 1 KB of what a thousand shapes hold.
+- `stats` and `should_collect`.
 
 The benchmark also checks how much layout data is left after millions of invented names.
 
