@@ -127,6 +127,8 @@ internal fn Tree.without_slot(edit self, id: ShapeId, slot: u32) -> ShapeId {
   }
 
   for later in slot + 1..shape.size {
+    // Adding shapes leaves the old one's names where they were, even if it extends their list.
+    invariant @is_valid() and @keeps_all_of(old self) and @shapes[Int(id)].list == shape.list
     invariant Int(shorter) < @count() and @width(Int(shorter)) == later - 1
 
     // It has the names before the slot, and then those after it that have been added again.
