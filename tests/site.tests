@@ -44,3 +44,21 @@ test "a site doesn't give an object the shape that its name led to in another he
   second.set_cached(object, edit y, :number(2))
   expect second.names(object) == ["y"] and second.get(object, "y") == Value.number(2)
 }
+
+// With a seed of 1, these two have the same hash.
+const twins: [Str; 2] = ["k100862", "k154334"]
+
+test "a shared site doesn't read another property whose name has the same hash" {
+  var first = ObjectHeap<Value>.new(1), second = ObjectHeap<Value>.new(1), site = Site(twins[0])
+  expect first.get_cached(object_with(edit first, twins[..1]), edit site) == Value.text(twins[0])
+  expect second.get_cached(object_with(edit second, twins[1..]), edit site) is none
+}
+
+test "a shared site doesn't overwrite another property whose name has the same hash" {
+  var first = ObjectHeap<Value>.new(1), second = ObjectHeap<Value>.new(1), site = Site(twins[0])
+  first.set_cached(object_with(edit first, twins[..1]), edit site, :number(1))
+  object = object_with(edit second, twins[1..])
+  second.set_cached(object, edit site, :number(2))
+  expect second.get(object, twins[1]) == Value.text(twins[1])
+  expect second.get(object, twins[0]) == Value.number(2)
+}
