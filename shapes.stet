@@ -81,11 +81,7 @@ pub fn ObjectHeap.is_live(self, object: Object) -> Bool { @objects.is_live(objec
 
 pub fn ObjectHeap.get(self, object: Object, name: Str) -> read V? {
   // It never gives another property's value. That it finds each property is only tested.
-  claim if result is some(found) {
-    any slot in 0..@width(object) {
-      @property(object, slot) == name and identical(@objects.value_at(object, slot), some(found))
-    }
-  }
+  claim if result is some(found) { @has_value(object, name, found) }
 
   shape = @objects.shape(object)
   slot = try @tree.slot_of(shape, try @tree.names.find(name))
@@ -114,6 +110,8 @@ pub fn ObjectHeap.set(edit self, object: Object, name: Str, take value: V) {
 // The same as `get` for the site's name, and quicker if the site last saw this object's shape.
 pub fn ObjectHeap.get_cached(self, object: Object, edit at: Site) -> read V? {
   from self
+  claim if result is some(found) { @has_value(object, at.name, found) }
+  claim at.name == old at.name
 
   @objects.value(object, try cached_slot(@tree, @objects.shape(object), edit at))
 }
@@ -121,6 +119,8 @@ pub fn ObjectHeap.get_cached(self, object: Object, edit at: Site) -> read V? {
 // The same as `set` for the site's name, and quicker if the site last saw this object's shape.
 pub fn ObjectHeap.set_cached(edit self, object: Object, edit at: Site, take value: V) {
   claim @changes_only(object, old self)
+  claim any slot in 0..@width(object) { @has_set(object, slot, at.name, value, old self) }
+  claim at.name == old at.name
 
   shape = @objects.shape(object)
   if cached_slot(@tree, shape, edit at) is some(slot) {
