@@ -10,9 +10,6 @@
   shape of those that gained just its remaining properties, in that order.
 - **What does a host handle hold?** Here it's a shape. The host keeps objects alive by passing them
   to `collect` as roots.
-- **May the package ask its users for `Random`?** Here it doesn't, so that it needs no grant. With
-  it, each heap could have an identity apart from its seed, and a site that's shared by heaps with
-  one seed wouldn't rest on a 32-bit hash.
 
 ## Rules that must always hold
 1. A collection never changes a live object: it keeps its properties, their values and their order.
@@ -26,8 +23,7 @@
    that shape can extend it again without starting another.
 6. However many property names a script has invented, the layout data that a collection leaves,
    and the memory that it holds, depend only on what is still in use.
-7. A site gives the same answers as a lookup by name, within the limit that README.md gives for heaps
-   that have the same seed.
+7. A site gives the same answers as a lookup by name, whichever heaps it has been used with.
 
 ## Other rules
 - A name is any text, even an empty one. Names that look like numbers get no special order.

@@ -58,9 +58,7 @@ Nothing is collected until you call `collect`, so pass it every value that you s
 `Object` doesn't keep itself alive, and using one that was collected panics. Use objects and handles
 only with the heap that made them, since that isn't checked.
 
-Heaps can share a `Site`. If two have the same seed, it tells their shapes apart by a 32-bit hash. So
-it could reach the wrong property for one pair of shapes in four billion, or for names chosen by
-someone who knows the seed. Give each heap its own random seed to avoid that.
+Any heaps can share a `Site`, since it checks what it remembers each time that it's used.
 
 ## Speed and memory
 test/benchmark.stet prints these, here from one core of an x86-64 machine. They include the time for
@@ -104,12 +102,12 @@ type of value, and a program that imports the package doesn't have to prove them
 - `set` stores the value under its name, in that name's slot or a new last one, and leaves the
   object's other properties alone. `remove` takes out just the property whose value it returns, and
   the rest keep their order. `get` never returns another property's value.
+- What's said here of `get` and `set` holds through a site too, whichever heaps it has been used with.
 
 **Where the proofs stop:**
-- Finding things through the hash tables is only tested. So it isn't proved that `get` and `remove`
-  find a property that's there, that `set` never adds a name twice, or that objects with the same
+- Finding things through the hash tables is only tested. So it isn't proved that `get`, `remove` or
+  a site finds a property that's there, that no name is added twice, or that objects with the same
   names come to share a shape.
-- What a site reads, and what it writes to its own object, is only tested.
 - The claims are about calls that return. It's proved that a collection never finds a shape, name or
   value that it needs to be gone. It isn't proved that a call ends, or that it never panics otherwise.
 - The claims are about the tables' sizes. The memory that's really held is only tested.

@@ -1,23 +1,22 @@
-// Returns the shape that has these two properties.
-fn shape_with(edit tree: Tree, first: Str, second: Str) -> ShapeId {
-  parent = tree.with_name(empty_shape, tree.intern(first))
-  tree.with_name(parent, tree.intern(second))
-}
+import ./tree { empty_shape }
 
-type Elsewhere = after_collection | with_other_seed
+// The guesses go past the end of the names and of the list, which the shorter shapes share.
+test "a site finds its name's slot, and remembers it, whatever it guessed" {
+  names = ["x", "", "y"]
+  var tree = Tree.new(1), chain: List<ShapeId> = [empty_shape]
+  for at, name in names { chain.push(tree.with_name(chain[at], tree.intern(name))) }
 
-// No test would meet a collision by chance, so this gives the site the other shape's signature.
-test "equal signatures don't fool a site after a collection, or in a tree with another seed" {
-  var tree = Tree.new(1), y = Site("y")
-  dead = shape_with(edit tree, "x", "y")
-  expect cached_slot(tree, dead, edit y) == 1
-  match each(Elsewhere.all) {
-    :after_collection => _ = tree.collect(List.filled(tree.count(), false))
-    :with_other_seed => tree = Tree.new(2)
+  slot = each(0..3)
+  width = each(0..4)
+  var site = Site { name: names[slot], name_id: NameId(u32(each(0..4))), slot: u32(each(0..4)) }
+  id = tree.intern(names[slot])
+  if each(false, true) {
+    expect site.find_name(tree) == id
+  } else {
+    expect site.intern_name(edit tree) == id
   }
 
-  heir = shape_with(edit tree, "y", "x")
-  expect heir == dead
-  y.shape.signature = tree.signature(heir)
-  expect cached_slot(tree, heir, edit y) == 0
+  found = site.find_slot(tree, chain[width], id)
+  expect found == if slot < width { some(u32(slot)) } else { none }
+  expect site.name_id == id and (found is none or site.slot == slot)
 }

@@ -18,17 +18,12 @@ type Shape {
   name: NameId,
   size: u32,
   list: ListId,
-  // A hash of the properties' spellings and order, which doesn't depend on any id.
-  signature: u32,
   // Most shapes have one child, which is found here without hashing. It's `empty_shape` in a leaf.
   first_child: ShapeId = empty_shape,
 }
 
 pub type Tree {
   seed: u64,
-  // This changes whenever the ids do. It starts from the seed, so that trees with different
-  // seeds differ in it too.
-  pub readonly version: u64,
   shapes: List<Shape>,
   // Each shape that isn't a first child, by its parent and its name.
   later_children: IdTable,
@@ -40,28 +35,14 @@ internal fn Tree.new(seed: u64) -> Tree {
   claim result.is_valid() and result.count() == 1
 
   var lists = Lists.new(seed)
-  root = Shape {
-    parent: empty_shape,
-    name: NameId(0),
-    size: 0,
-    list: lists.add_empty(),
-    signature: 0,
-  }
-
-  Tree {
-    seed,
-    version: splitmix.mix(seed),
-    shapes: [root],
-    later_children: IdTable.new(),
-    lists,
-    names: Names.new(seed),
-  }
+  root = Shape { parent: empty_shape, name: NameId(0), size: 0, list: lists.add_empty() }
+  Tree { seed, shapes: [root], later_children: IdTable.new(), lists, names: Names.new(seed) }
 }
 
 internal fn Tree.count(self) -> Size { @shapes.size }
 
 internal fn Tree.bytes(self) -> Int {
-  24 * @shapes.size + @later_children.bytes() + @lists.bytes() + @names.bytes()
+  20 * @shapes.size + @later_children.bytes() + @lists.bytes() + @names.bytes()
 }
 
 internal fn Tree.intern(edit self, name: Str) -> NameId {
@@ -74,7 +55,10 @@ internal fn Tree.intern(edit self, name: Str) -> NameId {
 
 internal fn Tree.size_of(self, id: ShapeId) -> u32 { @shapes[Int(id)].size }
 
-internal fn Tree.signature(self, id: ShapeId) -> u32 { @shapes[Int(id)].signature }
+internal inline fn Tree.has_name_at(self, id: ShapeId, slot: u32, name: NameId) -> Bool {
+  shape = @shapes[Int(id)]
+  slot < shape.size and @lists.name_at(shape.list, slot) == name
+}
 
 internal fn Tree.slot_of(self, id: ShapeId, name: NameId) -> u32? {
   claim if result is some(slot) { slot < @width(Int(id)) and @key(Int(id), slot) == Int(name) }
@@ -94,7 +78,7 @@ internal fn Tree.names_of(self, id: ShapeId) -> List<Text> {
 
 // Returns the shape that an object has after it gains a property, which it mustn't have already.
 internal fn Tree.with_name(edit self, id: ShapeId, name: NameId) -> ShapeId {
-  proved require @is_valid()
+  proved require @is_valid() and Int(name) < @names.count()
   claim @is_valid() and @keeps_all_of(old self)
   claim Int(result) < @count() and @width(Int(result)) == @width(Int(id)) + 1
   claim every slot in 0..@width(Int(id)) { @key(Int(result), slot) == @key(Int(id), slot) }
@@ -104,8 +88,7 @@ internal fn Tree.with_name(edit self, id: ShapeId, name: NameId) -> ShapeId {
 
   parent = @shapes[Int(id)]
   list = @lists.extend(parent.list, parent.size, name)
-  signature = hash_pair(@seed, parent.signature, @names.hash_of(name))
-  @add(Shape { parent: id, name, size: parent.size + 1, list, signature })
+  @add(Shape { parent: id, name, size: parent.size + 1, list })
 }
 
 // Returns the shape that an object would have if it had never gained the property in this slot.
@@ -187,11 +170,7 @@ fn Tree.add(edit self, shape: Shape) -> ShapeId {
 }
 
 fn Tree.child_hash(self, parent: ShapeId, name: NameId) -> u32 {
-  hash_pair(@seed, u32(parent), u32(name))
-}
-
-fn hash_pair(seed: u64, high: u32, low: u32) -> u32 {
-  u32.wrap(splitmix.mix(seed ^ ((u64(high) << 32) | u64(low))))
+  u32.wrap(splitmix.mix(@seed ^ ((u64(parent) << 32) | u64(name))))
 }
 
 // Drops each shape that isn't marked as needed and has no descendant that is, with the names and
@@ -236,7 +215,6 @@ internal fn Tree.collect(edit self, take needed: List<Bool>) -> List<ShapeId?> {
   mark_ancestors(@shapes, edit needed)
   renumbering = @keep_shapes(needed)
   @hand_back_lists(renumbering.names)
-  @version +%= 1
   take renumbering.shapes
 }
 

@@ -32,7 +32,11 @@ pub fn Names.spelling(self, id: NameId) -> Str {
   @text[spelling.start..spelling.start + spelling.size]
 }
 
-pub fn Names.hash_of(self, id: NameId) -> u32 { @spellings[Int(id)].hash }
+// Says whether a name has this id, which may be out of date or from another table.
+pub inline fn Names.is_id_of(self, id: NameId, name: Str) -> Bool {
+  @spellings.get(Int(id)) is some(spelling)
+    and @text.bytes[spelling.start..spelling.start + spelling.size] == name.bytes
+}
 
 pub fn Names.find(self, name: Str) -> NameId? {
   claim if result is some(id) { Int(id) < @count() and @spelled(Int(id)) == name }
@@ -55,7 +59,7 @@ pub fn Names.add_from(edit self, other: Names, id: NameId) -> NameId {
   claim @spelled(Int(result)) == other.spelled(Int(id))
   claim @keeps_all_of(old self)
 
-  @add(other.spelling(id), other.hash_of(id))
+  @add(other.spelling(id), other.spellings[Int(id)].hash)
 }
 
 pub fn Names.shrink_to_fit(edit self) {

@@ -209,7 +209,7 @@ test "the heap agrees with the model over a long script" (seed: u64) {
   for _ in 0..200 { run.step(random_step(edit rng)) }
 }
 
-// The heaps have one seed, and collect together, so that a site can't tell them apart by those.
+// The heaps have one seed, and collect together, so that they're as alike as they can be.
 test "two heaps that share their sites agree with the model" (seed: u64) {
   set_time_limit(120s)
   var runs = List.filled_by(2, _ => Run { heap: ObjectHeap<Value>.new(seed), alphabet: 3 })
