@@ -10,6 +10,8 @@
   shape of those that gained just its remaining properties, in that order.
 - **What does a host handle hold?** Here it's a shape. The host keeps objects alive by passing them
   to `collect` as roots.
+- **May the package ask its users for `Random`?** Here it doesn't, so that it needs no grant. With
+  it, heaps that have the same seed could refuse each other's objects and handles too.
 
 ## Rules that must always hold
 1. A collection never changes a live object: it keeps its properties, their values and their order.
@@ -29,7 +31,7 @@
 - A name is any text, even an empty one. Names that look like numbers get no special order.
 - Replacing a value keeps the property's place. One that's removed and set again goes last.
 - A reference to a collected object, in a root or a value, keeps nothing alive and isn't an error
-  until it's used.
+  until it's used. One from a heap with another seed is treated the same way.
 - A site keeps no shape or name alive.
 - A handle that's dropped without `release` holds its shape for as long as the heap lasts.
 - Layout data and values shrink at each collection. The table of objects doesn't: it keeps 28 to 56

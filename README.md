@@ -55,8 +55,11 @@ That prints `["x"] needs 2 shapes`, one of which is the empty shape. demo/main.s
 | `is_live(object)`, `stats()` | Says whether an object has been kept, or counts what the heap holds. |
 
 Nothing is collected until you call `collect`, so pass it every value that you still hold. An
-`Object` doesn't keep itself alive, and using one that was collected panics. Use objects and handles
-only with the heap that made them, since that isn't checked.
+`Object` doesn't keep itself alive, and using one that was collected panics.
+
+Give each heap its own random seed, and use objects and handles only with the heap that made them.
+Another heap panics if it's given one, apart from about one object in a billion. Heaps that have the
+same seed can't tell, and would use an object or a shape of their own.
 
 Any heaps can share a `Site`, since it checks what it remembers each time that it's used.
 
@@ -124,6 +127,7 @@ type of value, and a program that imports the package doesn't have to prove them
 
 The benchmark also checks how much layout data is left after millions of invented names.
 
-**Checked at run time,** with a panic: using a collected object, giving `new_object_with` the wrong
-number of values, and any index or count that isn't proved to fit. Ids and lengths have 32 bits, so
-that includes a name of 4 GiB, and about four billion objects, shapes or names at once.
+**Checked at run time,** with a panic: using a collected object, using an object or a handle from a
+heap with another seed, giving `new_object_with` the wrong number of values, and any index or count
+that isn't proved to fit. Ids and lengths have 32 bits, so that includes a name of 4 GiB, and about
+four billion objects, shapes or names at once.

@@ -41,13 +41,17 @@ pub type Objects<V: Traced> {
   // All the objects' values, in one allocation. It has none in spare room, and where values have
   // moved away.
   values: List<V?>,
+  // A new entry starts here. Heaps differ in it, so that one's references don't fit another's.
+  first_generation: u32,
 }
   claim every method except [value] { @generations_only_grew(old self) }
 
-internal fn Objects.new() -> Objects<V> {
+// The origin picks the first generation, which is even and leaves at least half of them to come.
+internal fn Objects.new(origin: u64) -> Objects<V> {
   claim result.is_valid() and every object: Object { not result.is_live(object) }
 
-  Objects { entries: [], in_use: [], vacant: [], values: [] }
+  first_generation = 2 * u32(origin >> 34)
+  Objects { entries: [], in_use: [], vacant: [], values: [], first_generation }
 }
 
 internal fn Objects.count(self) -> Size { @in_use.size }
@@ -75,7 +79,12 @@ internal fn Objects.add(edit self, shape: ShapeId, take values: List<V>) -> Obje
   claim every slot, value in values { identical(@value_at(result, slot), some(value)) }
 
   index = @vacant.pop() else { u32(@entries.size) }
-  generation = if index < @entries.size { @entries[index].generation + 1 } else { 0 }
+  generation = if index < @entries.size {
+    @entries[index].generation + 1
+  } else {
+    @first_generation
+  }
+
   size = u32(values.size)
   entry = Entry { start: @values.size, size, capacity: size, generation, shape }
   if index < @entries.size { @entries[index] = entry } else { @entries.push(entry) }
@@ -338,7 +347,7 @@ fn Objects.sweep(edit self, reached: BitSet) {
 }
 
 fn Objects.entry(self, object: Object) -> Entry {
-  if not @is_live(object) { panic("this object was collected, as no root led to it") }
+  if not @is_live(object) { panic("this object was collected, or is from another heap") }
   @entries[object.index]
 }
 

@@ -9,7 +9,7 @@ Value is Traced {
 }
 
 test "objects that grow in turns keep their own values" {
-  var objects = Objects<Value>.new()
+  var objects = Objects<Value>.new(0)
   both = [objects.add(empty_shape, []), objects.add(empty_shape, [])]
   for n in 0..20 {
     for at, object in both {
@@ -26,7 +26,7 @@ test "objects that grow in turns keep their own values" {
 }
 
 test "removing a value moves the later ones down" {
-  var objects = Objects<Value>.new()
+  var objects = Objects<Value>.new(0)
   object = objects.add(ShapeId(3), [:number(1), :number(2), :number(3)])
   expect objects.remove(object, ShapeId(2), 0) == :number(1)
   expect objects.value(object, 0) == :number(2) and objects.value(object, 1) == :number(3)
@@ -34,7 +34,7 @@ test "removing a value moves the later ones down" {
 }
 
 test "a cycle lives while a root leads to it, and no longer" {
-  var objects = Objects<Value>.new()
+  var objects = Objects<Value>.new(0)
   first = objects.add(empty_shape, [])
   second = objects.add(ShapeId(1), [:link(first)])
   objects.append(first, ShapeId(1), :link(second))
@@ -45,7 +45,7 @@ test "a cycle lives while a root leads to it, and no longer" {
 }
 
 test "a collected object isn't mistaken for the one that takes its entry" {
-  var objects = Objects<Value>.new()
+  var objects = Objects<Value>.new(0)
   dead = objects.add(empty_shape, [])
   objects.collect([])
   heir = objects.add(empty_shape, [])
@@ -56,7 +56,7 @@ test "a collected object isn't mistaken for the one that takes its entry" {
 
 // No generated test would get this far, so it starts just short of the limit.
 test "an entry is retired before its generation can wrap around" {
-  var objects = Objects<Value>.new()
+  var objects = Objects<Value>.new(0)
   _ = objects.add(empty_shape, [])
   objects.entries[0].generation = last_generation - 1
   objects.collect([])
@@ -64,7 +64,7 @@ test "an entry is retired before its generation can wrap around" {
 }
 
 test "a reference from another heap never leads to a vacant entry" {
-  var objects = Objects<Value>.new(), other = Objects<Value>.new()
+  var objects = Objects<Value>.new(0), other = Objects<Value>.new(0)
   _ = objects.add(empty_shape, [])
   objects.collect([])
   for _ in 0..3 {
@@ -74,7 +74,7 @@ test "a reference from another heap never leads to a vacant entry" {
 }
 
 test "objects that grow in turns leave behind room in proportion to their size" {
-  var objects = Objects<Value>.new()
+  var objects = Objects<Value>.new(0)
   both = [objects.add(empty_shape, []), objects.add(empty_shape, [])]
   for n in 0..300 {
     for object in both { objects.append(object, empty_shape, :number(n)) }

@@ -3,11 +3,13 @@
 // can't be reached, and then the shapes, list entries and names that nothing needs any more.
 //
 // Every call that takes an Object, apart from `is_live`, panics if that object has been collected.
+// An object or a handle from a heap with another seed causes a panic too.
 
 pub module
 
 part rules/heap
 
+import splitmix
 import ./site
 import ./tree { ShapeId, Tree, empty_shape }
 import ./objects { Objects, is_traced_plainly, value_bytes }
@@ -26,7 +28,7 @@ pub unique type ObjectHeap<V: Traced> {
   tree: Tree,
   // The shape that each handle holds, by the handle's number. Numbers are never reused.
   held: Map<Int, ShapeId> = Map(),
-  next_handle: Int = 0,
+  next_handle: Int,
   collect_at_bytes: Int = min_growth_bytes,
 }
   claim @tree.is_valid() and @objects.is_valid()
@@ -61,9 +63,16 @@ pub data Stats {
 }
 
 // The seed keys the heap's hashes. Use a new random one for each heap, so that a script can't
-// choose names that collide, which would slow the heap down.
+// choose names that collide, which would slow the heap down. It also sets where the heap starts
+// numbering its objects and handles, which is how it tells them from another heap's. That misses
+// about one object in a billion, and doesn't work between heaps that have the same seed.
 pub fn ObjectHeap.new(seed: u64) -> ObjectHeap<V> {
-  ObjectHeap { objects: Objects<V>.new(), tree: Tree.new(seed) }
+  origin = splitmix.mix(seed)
+  ObjectHeap {
+    objects: Objects<V>.new(origin),
+    tree: Tree.new(seed),
+    next_handle: Int(origin >> 2),
+  }
 }
 
 // Makes an object with no properties.
@@ -182,12 +191,12 @@ pub fn ObjectHeap.release(edit self, take handle: ShapeHandle) {
 }
 
 pub fn ObjectHeap.has_shape(self, object: Object, handle: ShapeHandle) -> Bool {
-  @objects.shape(object) == @held[handle.number]
+  @objects.shape(object) == @held_shape(handle)
 }
 
 // Returns a held shape's property names, in order.
 pub fn ObjectHeap.shape_names(self, handle: ShapeHandle) -> List<Text> {
-  @tree.names_of(@held[handle.number])
+  @tree.names_of(@held_shape(handle))
 }
 
 // Makes an object of a held shape without looking up any name, as for an object literal. It panics
@@ -197,9 +206,13 @@ pub fn ObjectHeap.new_object_with(edit self, handle: ShapeHandle, take values: L
   claim @held.get(handle.number) is some(shape) and Int(shape) == @objects.shape_of(result)
   claim every slot, value in values { identical(@objects.value_at(result, slot), some(value)) }
 
-  shape = @held[handle.number]
+  shape = @held_shape(handle)
   if values.size != @tree.size_of(shape) { panic("a new object needs one value for each property") }
   @objects.add(shape, values)
+}
+
+fn ObjectHeap.held_shape(self, handle: ShapeHandle) -> ShapeId {
+  @held.get(handle.number) else panic("this handle is from another heap")
 }
 
 // Drops each object that the roots don't lead to, and all the layout data that's then unused. The
