@@ -158,3 +158,18 @@ test "a host with very many roots is asked to collect less often" {
   for _ in 0..50_000 { _ = heap.new_object() }
   expect not heap.should_collect()
 }
+
+test "a large array isn't traced again for each megabyte of garbage" {
+  var heap = ObjectHeap<Value>.new(1), collections = 0
+  grid = heap.new_object()
+  heap.set(grid, "cells", :array(List.filled(500_000, heap.new_object())))
+  for _ in 0..500_000 {
+    _ = heap.new_object()
+    if heap.should_collect() {
+      heap.collect([:object(grid)])
+      collections += 1
+    }
+  }
+
+  expect 1 <= collections <= 3
+}
