@@ -173,3 +173,35 @@ test "a large array isn't traced again for each megabyte of garbage" {
 
   expect 1 <= collections <= 3
 }
+
+type Load = roots | handles | properties | array_in_root | array_in_property | dead_references
+
+// Returns roots that give each collection this many things to visit.
+fn roots_with_load(edit heap: ObjectHeap<Value>, load: Load, size: Size) -> List<Value> {
+  object = heap.new_object()
+  match load {
+    :roots => return List.filled(size, Value.object(object))
+    :handles => for _ in 0..size { _handle = heap.hold_shape(object) }
+    :properties => for n in 0..size { heap.set(object, "{n}", :number(n)) }
+    :array_in_root => return [:array(List.filled(size, object))]
+    :array_in_property => heap.set(object, "items", :array(List.filled(size, object)))
+    :dead_references => {
+      heap.collect([])
+      return [:array(List.filled(size, object))]
+    }
+  }
+
+  [:object(object)]
+}
+
+test "the wait for a collection is in proportion to what the last one visited, wherever that was" {
+  size = each(100_000, 250_000)
+  var heap = ObjectHeap<Value>.new(1), made = 0
+  heap.collect(roots_with_load(edit heap, each(Load.all), size))
+  while not heap.should_collect() {
+    _ = heap.new_object()
+    made += 1
+  }
+
+  expect size / 2 <= made <= 4 * size
+}
