@@ -57,6 +57,9 @@ That prints `["x"] needs 2 shapes`, one of which is the empty shape. demo/main.s
 Nothing is collected until you call `collect`, so pass it every value that you still hold. An
 `Object` doesn't keep itself alive, and using one that was collected panics.
 
+`should_collect` can't see inside your values, except to count their references. So collect sooner
+if dead objects own a lot of memory, and less often if `trace` has to scan long arrays of numbers.
+
 Give each heap its own random seed, and use objects and handles only with the heap that made them.
 Another heap panics if it's given one, apart from about one object in a billion. Heaps that have the
 same seed can't tell, and would use an object or a shape of their own.
@@ -81,7 +84,7 @@ and then `tmp/benchmark`.
 
 Two things take longer on a wider object: starting a new branch of the tree copies the shape's
 names, and `remove` takes a step for each later property. A collection takes time in proportion to
-the objects, values and layout data in the heap.
+the objects, values, references and layout data in the heap.
 
 ## What's proved, tested and checked
 The claims are in shapes.stet and proved.stet, and rules/ defines their terms. They're proved for any

@@ -158,7 +158,8 @@ internal fn Objects.remove(edit self, object: Object, shape: ShapeId, slot: Int)
 }
 
 // Drops each object that the roots don't lead to, and packs the values of the rest together.
-internal fn Objects.collect(edit self, roots: [V]) {
+// Returns how many references it followed.
+internal fn Objects.collect(edit self, roots: [V]) -> ignorable Int {
   proved require @is_valid()
   claim @is_valid()
   claim every object: Object {
@@ -171,6 +172,7 @@ internal fn Objects.collect(edit self, roots: [V]) {
   claim if is_traced_plainly<V>() { @keeps_just_reachable(roots, old self) }
 
   var tracer = Tracer { pending: [] }, reached = BitSet.new(), old_values = @values.take()
+  var references = 0
   trace_roots(roots, edit tracer)
   while tracer.pending.pop() is some(object) {
     invariant @has_moved(reached, old self)
@@ -189,6 +191,7 @@ internal fn Objects.collect(edit self, roots: [V]) {
 
     invariant every at, value in old_values { value is none or identical(value, (old @values)[at]) }
 
+    references += 1
     if not @is_live(object) or not reached.add(object.index) { continue }
 
     spec waiting = tracer.pending
@@ -208,6 +211,7 @@ internal fn Objects.collect(edit self, roots: [V]) {
   }
 
   @sweep(reached)
+  references
 }
 
 // Marks each shape that an object has.

@@ -251,7 +251,7 @@ pub fn ObjectHeap.collect(edit self, roots: [V]) {
   // A name survives only if a surviving shape has it.
   claim @tree.uses_every_name()
 
-  @objects.collect(roots)
+  references = @objects.collect(roots)
 
   var needed = List.filled(@tree.count(), false)
   @objects.mark_shapes(edit needed)
@@ -261,8 +261,9 @@ pub fn ObjectHeap.collect(edit self, roots: [V]) {
   @objects.renumber_shapes(new_ids)
   renumber_held(edit @held, new_ids)
 
-  // The next collection has to visit the roots and the handles again, as well as the survivors.
-  work = @bytes() + value_bytes * (roots.size + @held.size)
+  // The next collection has to visit the roots and the handles again, as well as the survivors. It
+  // also has to follow each reference, and one value can have any number of those.
+  work = max(@bytes() + value_bytes * (roots.size + @held.size), value_bytes * references)
   @collect_at_bytes = @bytes() + max(work, min_growth_bytes)
 }
 
@@ -288,7 +289,10 @@ fn renumber_held(edit held: Map<Int, ShapeId>, new_ids: [ShapeId?]) {
 }
 
 // Says whether the heap has about doubled since the last collection, and has grown by at least a
-// megabyte. A host that collects whenever this is true spends a bounded share of its time on it.
+// megabyte. It waits longer if there are very many roots, handles or references. So a host that
+// collects whenever this is true spends a bounded share of its time on it, apart from any that its
+// `trace` spends on items that aren't references.
+//
 // Layout data counts, since a script can invent names without making any object. Memory that the
 // host's values own doesn't.
 pub fn ObjectHeap.should_collect(self) -> Bool { @bytes() >= @collect_at_bytes }
