@@ -105,6 +105,8 @@ type of value, and a program that imports the package doesn't have to prove them
 - Making or changing one object changes no other object, and no handle's properties, though they share
   lists. Holding or releasing a shape changes no object and no other handle.
 - Every live object has one value for each of its properties, and `names` lists those in order.
+  `shape_names` does the same for a handle.
+- `same_shape` and `has_shape` are true just when the shapes are one and the same.
 - `set` stores the value under its name, in that name's slot or a new last one, and leaves the
   object's other properties alone. `remove` takes out just the property whose value it returns, and
   the rest keep their order. `get` never returns another property's value.

@@ -169,6 +169,8 @@ pub fn ObjectHeap.names(self, object: Object) -> List<Text> {
 }
 
 pub fn ObjectHeap.same_shape(self, a: Object, b: Object) -> Bool {
+  claim result == (@objects.shape_of(a) == @objects.shape_of(b))
+
   @objects.shape(a) == @objects.shape(b)
 }
 
@@ -191,11 +193,18 @@ pub fn ObjectHeap.release(edit self, take handle: ShapeHandle) {
 }
 
 pub fn ObjectHeap.has_shape(self, object: Object, handle: ShapeHandle) -> Bool {
+  claim @held.get(handle.number) is some(shape)
+    and result == (@objects.shape_of(object) == Int(shape))
+
   @objects.shape(object) == @held_shape(handle)
 }
 
 // Returns a held shape's property names, in order.
 pub fn ObjectHeap.shape_names(self, handle: ShapeHandle) -> List<Text> {
+  claim @held.get(handle.number) is some(shape)
+    and result.size == @tree.width(Int(shape))
+    and every slot, name in result { name == @tree.property(Int(shape), slot) }
+
   @tree.names_of(@held_shape(handle))
 }
 
