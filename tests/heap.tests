@@ -1,4 +1,4 @@
-import shapes { ObjectHeap, Stats }
+import shapes { ObjectHeap, Site, Stats }
 import sim
 import tasks
 import ./values { Value, object_with }
@@ -60,6 +60,30 @@ test "wide objects find each property, and no other, after their lists are trimm
   }
 }
 
+test "a branch from a wide shape finds each of its properties, and none from the other branch" {
+  var heap = ObjectHeap<Value>.new(1)
+  trunk = List.filled_by(300, n => "p{n}")
+  _ = object_with(edit heap, trunk.map(name => name[..]))
+
+  // The first new name copies the list, and the second moves it to a larger block.
+  names = trunk[..each(7, 8, 9, 100, 299)] + List.filled_by(each(1, 2), n => "new{n}")
+  branch = object_with(edit heap, names.map(name => name[..]))
+  for name in trunk + names {
+    expect heap.get(branch, name) == if names.has(name) { some(Value.text(name)) } else { none }
+  }
+}
+
+test "among thousands of shapes, the same names still lead to the same one" {
+  var heap = ObjectHeap<Value>.new(1)
+  objects = List.filled_by(5000, n => object_with(edit heap, ["a{n % 50}", "b{n}"]))
+  if each(false, true) { heap.collect(objects.map(object => Value.object(object))) }
+  for n, object in objects {
+    expect heap.same_shape(object, object_with(edit heap, ["a{n % 50}", "b{n}"]))
+  }
+
+  expect heap.stats() is Stats { shapes: 5051, names: 5050, .. }
+}
+
 test "a very long chain of objects is traced to its end" {
   var heap = ObjectHeap<Value>.new(1)
   last = object_with(edit heap, ["end"])
@@ -92,19 +116,21 @@ test "a shape survives until its last handle is released" {
   expect heap.stats() == ObjectHeap<Value>.new(1).stats()
 }
 
-type Misuse = get | set | remove | names | hold_shape | too_few_values
+type Misuse = get | get_cached | set | set_cached | remove | names | hold_shape | too_few_values
 
 test "a host's mistake is a panic, and not a wrong answer" {
   sim.allow_panics(1)
   misuse = each(Misuse.all)
   expect tasks.isolated(() => {
-    var heap = ObjectHeap<Value>.new(1)
+    var heap = ObjectHeap<Value>.new(1), unknown = Site("unknown")
     dead = object_with(edit heap, ["x"])
     heap.collect([])
     heir = object_with(edit heap, ["x"])
     match misuse {
       :get => _ = heap.get(dead, "unknown")
+      :get_cached => _ = heap.get_cached(dead, edit unknown)
       :set => heap.set(dead, "x", :number(1))
+      :set_cached => heap.set_cached(dead, edit unknown, :number(1))
       :remove => _ = heap.remove(dead, "x")
       :names => _ = heap.names(dead)
       :hold_shape => _ = heap.hold_shape(dead)
@@ -150,6 +176,13 @@ test "dead objects make a collection due, even if they have no layout data" {
   expect heap.should_collect()
   heap.collect([])
   expect not heap.should_collect()
+}
+
+test "a few wide objects make a collection due, even if they share a shape" {
+  var heap = ObjectHeap<Value>.new(1)
+  names = List.filled_by(1000, n => "p{n}")
+  for _ in 0..100 { _ = object_with(edit heap, names.map(name => name[..])) }
+  expect heap.should_collect()
 }
 
 test "a host with very many roots is asked to collect less often" {
