@@ -10,6 +10,15 @@
   shape of those that gained just its remaining properties, in that order.
 - **What does a host handle hold?** Here it's a shape. The host keeps objects alive by passing them
   to `collect` as roots.
+- **Does a handle that's dropped without `release` still need its shape?** Here it does, for as long
+  as the heap lasts, so a forgetful host leaks layout data. `must finish` would make that a compile
+  error, but a host could then never just drop anything that holds a handle, even when it fails.
+- **Should a very wide object stop sharing shapes?** Here it doesn't, as the spec says that objects
+  with the same history share one. The price is the quadratic time that README.md describes. Giving
+  such an object a table of its own would avoid that, and would be an exception to rule 3.
+- **Should the host be able to say how large its values are?** Here it can't, so `should_collect`
+  misses the memory that they own, and the time that `trace` spends on items that aren't references.
+  A call on `Tracer` could report the time, and one on the heap could report the memory.
 - **May the package ask its users for `Random`?** Here it doesn't, so that it needs no grant. With
   it, heaps that have the same seed could refuse each other's objects and handles too.
 
@@ -33,6 +42,5 @@
 - A reference to a collected object, in a root or a value, keeps nothing alive and isn't an error
   until it's used. One from a heap with another seed is treated the same way.
 - A site keeps no shape or name alive.
-- A handle that's dropped without `release` holds its shape for as long as the heap lasts.
 - Layout data and values shrink at each collection. The table of objects doesn't: it keeps 28 to 56
   bytes for each of the most objects that there have been at once, and reuses them.

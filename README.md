@@ -48,7 +48,7 @@ That prints `["x"] needs 2 shapes`, one of which is the empty shape. demo/main.s
 | `get_cached(object, edit site)`, `set_cached(object, edit site, value)` | Reads or writes through an inline cache. Keep a `Site("x")` for each place in a script that names x. |
 | `names(object)` | Lists the properties, in the order that they were added. |
 | `same_shape(a, b)` | Says whether two objects share a shape. |
-| `hold_shape(object)`, `release(handle)` | Keeps a shape alive with no object, until its handle is released. |
+| `hold_shape(object)`, `release(handle)` | Keeps a shape alive with no object, until its handle is released. Dropping the handle doesn't release it. |
 | `new_object_with(handle, values)`, `has_shape(object, handle)`, `shape_names(handle)` | Makes an object of a held shape, tests for that shape, or lists its properties. |
 | `collect(roots)` | Drops the objects that the roots don't lead to, and the layout data that's then unused. |
 | `should_collect()` | Says whether the heap has grown enough for that to be worthwhile. |
@@ -73,18 +73,23 @@ and then `tmp/benchmark`.
 
 | Work | Time for each | Peak memory |
 |-|-:|-:|
-| A read through a site | 3 ns | |
-| A read by name | 22 ns | |
-| 10 million short-lived objects of three properties | 32 ns | |
-| 10 million objects, each with a new name | 170 ns | 13 MB |
-| 500,000 names through an object that keeps the last 20 | 890 ns | 13 MB |
-| 50,000 names added to an object of 1,000, and removed | 4,200 ns | |
-| 2 million properties added to one object, and read | 900 ns | 307 MB |
-| 2 million live objects, made and traced ten times | 270 ns | 147 MB |
+| A read through a site | 3.5 ns | |
+| A read by name | 15 ns | |
+| 10 million short-lived objects of three properties | 34 ns | |
+| 10 million objects, each with a new name | 100 ns | 13 MB |
+| 500,000 names through an object that keeps the last 20 | 480 ns | 13 MB |
+| 50,000 names added to an object of 1,000, and removed | 2,300 ns | |
+| 2 million properties added to one object, and read | 620 ns | 235 MB |
+| 2 million live objects, made and traced ten times | 110 ns | 146 MB |
 
 Two things take longer on a wider object: starting a new branch of the tree copies the shape's
-names, and `remove` takes a step for each later property. A collection takes time in proportion to
-the objects, values, references and layout data in the heap.
+names, and `remove` makes a shape for each later property. So a script that uses one object as a
+large dictionary can take quadratic time. Removing 16,000 properties, oldest first, takes 5 seconds.
+Adding 40,000 takes 22 seconds if a temporary one is set and removed before each. Each such call
+leaves garbage in proportion to the object's width, so ask `should_collect` after `set` and `remove`,
+and not just after making an object.
+
+A collection takes time in proportion to the objects, values, references and layout data in the heap.
 
 ## What's proved, tested and checked
 The claims are in shapes.stet and proved.stet, and rules/ defines their terms. They're proved for any
@@ -126,9 +131,10 @@ type of value, and a program that imports the package doesn't have to prove them
 - A collection leaves one list for each surviving shape that has no child, and that shape extends it
   without starting another.
 - A site gives the same answers as a lookup by name, across collections, and between two heaps.
+- Each call refuses an object or a handle from a heap with another seed.
 - By the runtime's count, a collection leaves the same memory as if there had been no dead shapes,
   names or handles, and `layout_bytes` is then within 1 KB of what a thousand shapes hold.
-- `stats` and `should_collect`.
+- `stats`, and that `should_collect` waits in proportion to what the last collection visited.
 
 The benchmark also checks how much layout data is left after millions of invented names.
 
