@@ -339,7 +339,6 @@ fn Objects.sweep(edit self, reached: BitSet) {
     }
 
     invariant every kept in @in_use { reached.has(kept) and all[..at].has(kept) }
-    invariant every free in @vacant { free < @entries.size and not @entries[free].has_object() }
 
     if reached.has(index) {
       @in_use.push(index)

@@ -104,6 +104,8 @@ internal fn Tree.without_slot(edit self, id: ShapeId, slot: u32) -> ShapeId {
   var shorter = id
   for passed in slot..shape.size {
     invariant Int(shorter) < @count() and @width(Int(shorter)) == shape.size - (passed - slot)
+
+    // An ancestor has the shape's first names. Saying so keeps the proof quick.
     invariant every at in 0..@width(Int(shorter)) { @key(Int(shorter), at) == @key(Int(id), at) }
 
     shorter = @shapes[Int(shorter)].parent
