@@ -1,26 +1,12 @@
 # Notes
 
 ## Open questions about the spec
-- **Does the empty shape survive when nothing has it?** Here it does, since every new object starts
-  with it. So an empty heap still has one shape, and one list with no entries.
-- **Should a surviving ancestor keep its own list, if it could share a surviving child's?** Here it
-  shares the child's, and its own is dropped. Otherwise one object of n properties could be left
-  with n lists, which isn't "a small amount of layout data".
-- **Can a property be removed?** The spec doesn't say. Here it can, and the object then shares the
-  shape of those that gained just its remaining properties, in that order.
-- **What does a host handle hold?** Here it's a shape. The host keeps objects alive by passing them
-  to `collect` as roots.
-- **Does a handle that's dropped without `release` still need its shape?** Here it does, for as long
-  as the heap lasts, so a forgetful host leaks layout data. `must finish` would make that a compile
-  error, but a host could then never just drop anything that holds a handle, even when it fails.
 - **Should a very wide object stop sharing shapes?** Here it doesn't, as the spec says that objects
   with the same history share one. The price is the quadratic time that README.md describes. Giving
   such an object a table of its own would avoid that, and would be an exception to rule 3.
 - **Should the host be able to say how large its values are?** Here it can't, so `should_collect`
   misses the memory that they own, and the time that `trace` spends on items that aren't references.
   A call on `Tracer` could report the time, and one on the heap could report the memory.
-- **May the package ask its users for `Random`?** Here it doesn't, so that it needs no grant. With
-  it, heaps that have the same seed could refuse each other's objects and handles too.
 
 ## Rules that must always hold
 1. A collection never changes a live object: it keeps its properties, their values and their order.
@@ -37,10 +23,20 @@
 7. A site gives the same answers as a lookup by name, whichever heaps it has been used with.
 
 ## Other rules
+- The empty shape always survives, since every new object starts with it. So an empty heap still has
+  one shape, and one list with no entries.
+- A surviving ancestor shares a surviving child's list, and its own is dropped. Otherwise one object
+  of n properties could be left with n lists.
+- A property can be removed. The object then shares the shape of those that gained just its remaining
+  properties, in that order.
+- A handle holds a shape, and not an object. If it's dropped without `release`, it goes on holding
+  the shape for as long as the heap lasts.
+- The package asks for no `Random`, so heaps with one seed can't tell each other's objects or handles
+  apart.
 - A name is any text, even an empty one. Names that look like numbers get no special order.
 - Replacing a value keeps the property's place. One that's removed and set again goes last.
 - A reference to a collected object, in a root or a value, keeps nothing alive and isn't an error
   until it's used. One from a heap with another seed is treated the same way.
 - A site keeps no shape or name alive.
-- Layout data and values shrink at each collection. The table of objects doesn't: it keeps 28 to 56
+- Layout data and values shrink at each collection. The table of objects needn't: it keeps 28 to 56
   bytes for each of the most objects that there have been at once, and reuses them.
