@@ -28,6 +28,9 @@ pub type Tracer { pending: List<Object> }
 // Keeps an object alive through this collection. One that was already collected stays so.
 pub fn Tracer.keep(edit self, object: Object) { @pending.push(object) }
 
+// Says that the value being traced owns this many bytes.
+pub fn Tracer.report_owned(edit self, bytes: Int) { require bytes >= 0 }
+
 // The object has `size` values from `start` on, and room for `capacity`. The generation goes up
 // when an object takes the entry and when it's collected. So it's odd in a vacant entry, and no
 // reference can lead there, even one from another heap.

@@ -297,6 +297,9 @@ fn renumber_held(edit held: Map<Int, ShapeId>, new_ids: [ShapeId?]) {
   held.shrink_to_fit()
 }
 
+// Says that the host's values have taken this many more bytes.
+pub fn ObjectHeap.report_growth(edit self, bytes: Int) { require bytes >= 0 }
+
 // Says whether the heap has about doubled since the last collection, and has grown by at least a
 // megabyte. It waits longer if there are very many roots, handles or references. So a host that
 // collects whenever this is true spends a bounded share of its time on it, apart from any that its

@@ -1,7 +1,8 @@
 // The kind of value that these tests keep in their heaps.
 import shapes { Object, ObjectHeap, Traced, Tracer }
 
-pub type Value = number(Int) | text(Text) | object(Object) | array(List<Object>)
+// A buffer stands for that many bytes, which its `trace` reports.
+pub type Value = number(Int) | text(Text) | object(Object) | array(List<Object>) | buffer(Int)
 
 pub Value is Traced {
   fn trace(self, edit tracer: Tracer) {
@@ -9,6 +10,7 @@ pub Value is Traced {
       :number(_) | :text(_) => {}
       :object(object) => tracer.keep(object)
       :array(objects) => for object in objects { tracer.keep(object) }
+      :buffer(bytes) => tracer.report_owned(bytes)
     }
   }
 }
