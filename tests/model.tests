@@ -12,6 +12,7 @@ type Step =
   | set(Pick, Int)
   | set_several(Pick, u8)
   | link(Pick, u8)
+  | set_buffer(Pick, u32)
   | get_cached(Pick)
   | remove(Pick)
   | toggle_root(u8)
@@ -54,6 +55,11 @@ fn Run.step(edit self, step: Step) {
     }
     :link(pick, target) => {
       @set(pick, @name(pick.name), :array([@live[@position(target)].reference]))
+    }
+    // The model knows nothing of sizes, so they mustn't change what's kept.
+    :set_buffer(pick, bytes) => {
+      @set(pick, @name(pick.name), :buffer(bytes))
+      @heap.report_growth(bytes)
     }
     :get_cached(pick) => {
       plain = @live[@position(pick.object)]
@@ -187,7 +193,7 @@ test "the heap agrees with the model" (steps: List<Step>, seed: u64) {
 fn random_step(edit rng: random.Rng) -> Step {
   pick = Pick { object: u8(rng.below(256)), name: u8(rng.below(256)), is_cached: rng.below(2) == 0 }
   other = u8(rng.below(256))
-  match rng.below(28) {
+  match rng.below(29) {
     0..=2 => :new_object
     3..=5 => :set(pick, other)
     6 => :set_several(pick, other)
@@ -198,6 +204,7 @@ fn random_step(edit rng: random.Rng) -> Step {
     19 => :release(other)
     20 => :new_object_with(other)
     21..=24 => :get_cached(pick)
+    25 => :set_buffer(pick, u32(rng.below(1 << 32)))
     else => :collect
   }
 }

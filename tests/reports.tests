@@ -50,3 +50,74 @@ test "a large array of numbers isn't scanned again for each megabyte of garbage"
   heap.report_growth(1_100_000)
   expect heap.should_collect()
 }
+
+type Place = root | property | replaced | removed | dead_object
+
+// Puts a buffer of each size in its place, and returns the roots.
+fn place_buffers(edit heap: ObjectHeap<Value>, buffers: [(Place, u32)]) -> List<Value> {
+  object = heap.new_object()
+
+  // The object is reached twice, and its buffers still count once.
+  var roots = List.filled(2, Value.object(object))
+  for n, (place, bytes) in buffers {
+    buffer = Value.buffer(bytes)
+    match place {
+      :root => roots.push(buffer)
+      :property => heap.set(object, "{n}", buffer)
+      :replaced => for value in [buffer, :number(0)] { heap.set(object, "{n}", value) }
+      :removed => {
+        heap.set(object, "{n}", buffer)
+        _ = heap.remove(object, "{n}")
+      }
+      :dead_object => heap.set(heap.new_object(), "{n}", buffer)
+    }
+  }
+
+  roots
+}
+
+test "the wait follows what live values own now" (buffers: List<(Place, u32)>, forgotten: u32) {
+  var heap = ObjectHeap<Value>.new(1)
+  roots = place_buffers(edit heap, buffers)
+  for _ in 0..each(1, 2) {
+    heap.report_growth(forgotten)
+    heap.collect(roots)
+  }
+
+  owned = buffers.filter(((place, _)) => place is :root | :property).sum(((_, size)) => Int(size))
+  heap.report_growth(max(owned, 1 << 20) - 1)
+  expect not heap.should_collect()
+
+  // The heap's own data comes to less than this.
+  heap.report_growth(1000 * (1 + buffers.size))
+  expect heap.should_collect()
+}
+
+// Returns how many empty objects it takes to make a collection due.
+fn objects_until_due(edit heap: ObjectHeap<Value>) -> Int {
+  var made = 0
+  while not heap.should_collect() {
+    _ = heap.new_object()
+    made += 1
+  }
+
+  made
+}
+
+test "reports add up with each other and with the heap's own growth" (sizes: List<u16>) {
+  var heap = ObjectHeap<Value>.new(1), unreported = ObjectHeap<Value>.new(1)
+
+  // An empty object counts as 28 bytes.
+  for size in sizes { heap.report_growth(28 * Int(size)) }
+  expect objects_until_due(edit heap)
+    == max(objects_until_due(edit unreported) - sizes.sum(size => Int(size)), 0)
+}
+
+test "sizes that add up to more than an Int can hold still count" {
+  var heap = ObjectHeap<Value>.new(1)
+  heap.collect(List.filled(2, Value.buffer(Int.max_value())))
+  for _ in 0..2 { heap.report_growth(Int.max_value()) }
+  expect not heap.should_collect()
+  for _ in 0..2 { heap.report_growth(Int.max_value()) }
+  expect heap.should_collect()
+}
