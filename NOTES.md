@@ -4,9 +4,6 @@
 - **Should a very wide object stop sharing shapes?** Here it doesn't, as the spec says that objects
   with the same history share one. The price is the quadratic time that README.md describes. Giving
   such an object a table of its own would avoid that, and would be an exception to rule 3.
-- **Should the host be able to say how large its values are?** Here it can't, so `should_collect`
-  misses the memory that they own, and the time that `trace` spends on items that aren't references.
-  A call on `Tracer` could report the time, and one on the heap could report the memory.
 
 ## Rules that must always hold
 1. A collection never changes a live object: it keeps its properties, their values and their order.
@@ -21,6 +18,7 @@
 6. However many property names a script has invented, the layout data that a collection leaves,
    and the memory that it holds, depend only on what is still in use.
 7. A site gives the same answers as a lookup by name, whichever heaps it has been used with.
+8. Reporting sizes never changes which objects or shapes a collection keeps.
 
 ## Other rules
 - The empty shape always survives, since every new object starts with it. So an empty heap still has

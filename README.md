@@ -14,11 +14,15 @@ value, and say which objects a value refers to.
 ```stet
 import you/shapes { Object, ObjectHeap, Traced, Tracer }
 
-type Value = number(Int) | object(Object)
+type Value = number(Int) | text(Text) | object(Object)
 
 Value is Traced {
   fn trace(self, edit tracer: Tracer) {
-    if self is :object(object) { tracer.keep(object) }
+    match self {
+      :number(_) => {}
+      :text(text) => tracer.report_owned(text.size)
+      :object(object) => tracer.keep(object)
+    }
   }
 }
 
@@ -30,7 +34,9 @@ fn main() {
   for n in 0..100_000 {
     scratch = heap.new_object()
     heap.set(scratch, "x", :number(n))
-    heap.set(scratch, "key{n}", :number(n))
+    page = "-".repeat(5000)
+    heap.report_growth(page.size)
+    heap.set(scratch, "key{n}", :text(page))
     if heap.should_collect() { heap.collect([:object(point)]) }
   }
 
@@ -52,13 +58,22 @@ That prints `["x"] needs 2 shapes`, one of which is the empty shape. demo/main.s
 | `new_object_with(handle, values)`, `has_shape(object, handle)`, `shape_names(handle)` | Makes an object of a held shape, tests for that shape, or lists its properties. |
 | `collect(roots)` | Drops the objects that the roots don't lead to, and the layout data that's then unused. |
 | `should_collect()` | Says whether the heap has grown enough for that to be worthwhile. |
+| `report_growth(bytes)`, `tracer.report_owned(bytes)` | Tells the heap that your values have taken more memory, or how much the one being traced owns. |
 | `is_live(object)`, `stats()` | Says whether an object has been kept, or counts what the heap holds. |
 
 Nothing is collected until you call `collect`, so pass it every value that you still hold. An
 `Object` doesn't keep itself alive, and using one that was collected panics.
 
-`should_collect` can't see inside your values, except to count their references. So collect sooner
-if dead objects own a lot of memory, and less often if `trace` has to scan long arrays of numbers.
+`should_collect` can't see inside your values, except to count their references. If they own much
+memory, report it in both of the ways shown above:
+- Call `heap.report_growth(bytes)` when a value takes more. That counts toward the next collection as
+  the heap's own growth does, so dead buffers don't pile up. A collection forgets these reports.
+- Call `tracer.report_owned(bytes)` from `trace`. The heap has to grow by at least the sum of those
+  before the next collection is due, so a large array isn't scanned too often. Each collection counts
+  them afresh.
+
+Reports are optional, change only what `should_collect` says, and aren't part of `layout_bytes`. A
+negative size panics.
 
 Give each heap its own random seed, and use objects and handles only with the heap that made them.
 Another heap panics if it's given one, apart from about one object in a billion. Heaps that have the
@@ -99,7 +114,8 @@ type of value, and a program that imports the package doesn't have to prove them
 - Every object that stays keeps its properties, their values and their order, and every handle's
   shape keeps its properties. Objects share a shape afterward exactly when they did before.
 - The objects that stay are just those that the roots lead to, as your `trace` reports it. That's on
-  the condition that `trace` only calls `keep` for its value's objects, as the one above does.
+  the condition that `trace` only calls `keep` for its value's objects, and `report_owned` with any
+  sizes, as the one above does.
 - The shapes that stay are just the empty one, those of live objects and handles, and their ancestors.
   A name stays only if one of those shapes has it.
 - Each list is just as long as the longest surviving shape that uses it. It has no spare slots, and
@@ -108,7 +124,8 @@ type of value, and a program that imports the package doesn't have to prove them
 
 **Proved of the other calls:**
 - Making or changing one object changes no other object, and no handle's properties, though they share
-  lists. Holding or releasing a shape changes no object and no other handle.
+  lists. Holding or releasing a shape changes no object and no other handle, and
+  `report_growth` changes nothing but when a collection is due.
 - Every live object has one value for each of its properties, and `names` lists those in order.
   `shape_names` does the same for a handle.
 - `same_shape` and `has_shape` are true just when the shapes are one and the same.
@@ -134,11 +151,12 @@ type of value, and a program that imports the package doesn't have to prove them
 - Each call refuses an object or a handle from a heap with another seed.
 - By the runtime's count, a collection leaves the same memory as if there had been no dead shapes,
   names or handles, and `layout_bytes` is then within 1 KB of what a thousand shapes hold.
-- `stats`, and that `should_collect` waits in proportion to what the last collection visited.
+- `stats`, and that `should_collect` waits in proportion to what the last collection visited, and
+  counts the sizes that are reported.
 
 The benchmark also checks how much layout data is left after millions of invented names.
 
 **Checked at run time,** with a panic: using a collected object, using an object or a handle from a
-heap with another seed, giving `new_object_with` the wrong number of values, and any index or count
-that isn't proved to fit. Ids and lengths have 32 bits, so that includes a name of 4 GiB, and about
-four billion objects, shapes or names at once.
+heap with another seed, giving `new_object_with` the wrong number of values, reporting a negative size,
+and any index or count that isn't proved to fit. Ids and lengths have 32 bits, so that includes a
+name of 4 GiB, and about four billion objects, shapes or names at once.

@@ -23,13 +23,23 @@ Object is Equal
 // The host's type of value, which has to tell the collector about each object that it refers to.
 pub trait Traced: Owned { trace(self, edit tracer: Tracer) }
 
-pub type Tracer { pending: List<Object> }
+// Any number of reported sizes may be added up, so their total is wider than an Int.
+pub type Tracer { pending: List<Object>, owned_bytes: i128 = 0 }
 
 // Keeps an object alive through this collection. One that was already collected stays so.
 pub fn Tracer.keep(edit self, object: Object) { @pending.push(object) }
 
-// Says that the value being traced owns this many bytes.
-pub fn Tracer.report_owned(edit self, bytes: Int) { require bytes >= 0 }
+// Says that the value being traced owns this many bytes. The heap then has to grow by that much
+// more before `should_collect` is true again. A negative size causes a panic.
+pub fn Tracer.report_owned(edit self, bytes: Int) {
+  require bytes >= 0
+  claim @pending == old @pending
+
+  @owned_bytes += bytes
+}
+
+// How many references a collection followed, and how much memory the values that it traced own.
+pub data Visited { references: Int, owned_bytes: i128 }
 
 // The object has `size` values from `start` on, and room for `capacity`. The generation goes up
 // when an object takes the entry and when it's collected. So it's odd in a vacant entry, and no
@@ -161,8 +171,7 @@ internal fn Objects.remove(edit self, object: Object, shape: ShapeId, slot: Int)
 }
 
 // Drops each object that the roots don't lead to, and packs the values of the rest together.
-// Returns how many references it followed.
-internal fn Objects.collect(edit self, roots: [V]) -> ignorable Int {
+internal fn Objects.collect(edit self, roots: [V]) -> ignorable Visited {
   proved require @is_valid()
   claim @is_valid()
   claim every object: Object {
@@ -214,7 +223,7 @@ internal fn Objects.collect(edit self, roots: [V]) -> ignorable Int {
   }
 
   @sweep(reached)
-  references
+  Visited { references, owned_bytes: tracer.owned_bytes }
 }
 
 // Marks each shape that an object has.

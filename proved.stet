@@ -1,10 +1,15 @@
 // This file is only here for its proofs. The heap's claim about which objects stay has a condition
-// on the host's `trace`. This shows that an ordinary one meets it, and then proves rules that span
-// several calls.
+// on the host's `trace`. This shows that an ordinary one meets it, even if it reports sizes, and
+// then proves rules that span several calls.
 import ./objects { is_traced_plainly }
 import ./shapes { Object, ObjectHeap, ShapeHandle, Site, Traced, Tracer }
 
-pub type Value = number(Int) | object(Object) | pair(Object, Object) | array(List<Object>)
+pub type Value =
+  | number(Int)
+  | object(Object)
+  | pair(Object, Object)
+  | array(List<Object>)
+  | buffer(Size)
 
 pub Value is Traced {
   fn trace(self, edit tracer: Tracer) {
@@ -19,14 +24,18 @@ pub Value is Traced {
         tracer.keep(first)
         tracer.keep(second)
       }
-      :array(items) => for object in items { tracer.keep(object) }
+      :array(items) => {
+        tracer.report_owned(8 * items.size)
+        for object in items { tracer.keep(object) }
+      }
+      :buffer(bytes) => tracer.report_owned(bytes)
     }
   }
 }
 
 spec fn mentions(value: Value, target: Object) -> Bool {
   match value {
-    :number(_) => false
+    :number(_) | :buffer(_) => false
     :object(object) => object == target
     :pair(first, second) => first == target or second == target
     :array(items) => items.has(target)
@@ -58,6 +67,7 @@ pub type Change<V: Traced> =
   | set(Object, Text, V)
   | set_cached(Object, Site, V)
   | remove(Object, Text)
+  | report_growth(Int)
   | collect(List<V>)
 
 // An object that's been collected never comes back, however its entry is reused. This is generic,
@@ -89,6 +99,7 @@ pub fn collect_then_change<V: Traced>(
         heap.set_cached(other, edit at, value)
       }
       :remove(other, name) => _ = heap.remove(other, name)
+      :report_growth(bytes) => heap.report_growth(bytes)
       :collect(later_roots) => heap.collect(later_roots)
     }
   }

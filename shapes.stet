@@ -29,7 +29,8 @@ pub unique type ObjectHeap<V: Traced> {
   // The shape that each handle holds, by the handle's number. Numbers are never reused.
   held: Map<Int, ShapeId> = Map(),
   next_handle: Int,
-  collect_at_bytes: Int = min_growth_bytes,
+  // A collection is due when the heap's own data reaches this size. Reported growth lowers it.
+  collect_at_bytes: i128 = min_growth_bytes,
 }
   claim @tree.is_valid() and @objects.is_valid()
   // Each live object's shape is in the tree, and the object has one value for each property.
@@ -260,7 +261,7 @@ pub fn ObjectHeap.collect(edit self, roots: [V]) {
   // A name survives only if a surviving shape has it.
   claim @tree.uses_every_name()
 
-  references = @objects.collect(roots)
+  visited = @objects.collect(roots)
 
   var needed = List.filled(@tree.count(), false)
   @objects.mark_shapes(edit needed)
@@ -272,7 +273,8 @@ pub fn ObjectHeap.collect(edit self, roots: [V]) {
 
   // The next collection has to visit the roots and the handles again, as well as the survivors. It
   // also has to follow each reference, and one value can have any number of those.
-  work = max(@bytes() + value_bytes * (roots.size + @held.size), value_bytes * references)
+  kept = visited.owned_bytes + @bytes() + value_bytes * (roots.size + @held.size)
+  work = max(kept, value_bytes * visited.references)
   @collect_at_bytes = @bytes() + max(work, min_growth_bytes)
 }
 
@@ -297,16 +299,24 @@ fn renumber_held(edit held: Map<Int, ShapeId>, new_ids: [ShapeId?]) {
   held.shrink_to_fit()
 }
 
-// Says that the host's values have taken this many more bytes.
-pub fn ObjectHeap.report_growth(edit self, bytes: Int) { require bytes >= 0 }
+// Says that the host's values have taken this many more bytes, which count as growth until the next
+// collection. A negative size causes a panic.
+pub fn ObjectHeap.report_growth(edit self, bytes: Int) {
+  require bytes >= 0
+
+  // It changes nothing but when a collection is due.
+  claim identical(self, ObjectHeap { ..old self, collect_at_bytes: @collect_at_bytes })
+
+  @collect_at_bytes -= bytes
+}
 
 // Says whether the heap has about doubled since the last collection, and has grown by at least a
 // megabyte. It waits longer if there are very many roots, handles or references. So a host that
 // collects whenever this is true spends a bounded share of its time on it, apart from any that its
-// `trace` spends on items that aren't references.
+// `trace` spends on items that it neither keeps nor reports.
 //
 // Layout data counts, since a script can invent names without making any object. Memory that the
-// host's values own doesn't.
+// host's values own counts if it's given to `report_growth` and `Tracer.report_owned`.
 pub fn ObjectHeap.should_collect(self) -> Bool { @bytes() >= @collect_at_bytes }
 
 fn ObjectHeap.bytes(self) -> Int { @objects.bytes() + @tree.bytes() }
