@@ -1,0 +1,134 @@
+// Runs scripts that are too large for a test, in a built program. Each follows `should_collect`,
+// and panics if it gets a wrong answer or takes more than five seconds.
+import random
+import runtime
+import shapes { Object, ObjectHeap, Stats, Traced, Tracer }
+import tasks
+
+type Value = number(Int) | object(Object) | array(List<Value>)
+
+Value is Traced {
+  fn trace(self, edit tracer: Tracer) {
+    match self {
+      :number(_) => {}
+      :object(object) => tracer.keep(object)
+      :array(items) => {
+        tracer.report_owned(16 * items.size)
+        for item in items {
+          if item is :object(object) { tracer.keep(object) }
+        }
+      }
+    }
+  }
+}
+
+fn expect_that(holds: Bool) {
+  if not holds { panic("a script got a wrong answer") }
+}
+
+// A heap whose only root is one object.
+type Host { heap: ObjectHeap<Value>, root: Object, peak_memory: Int = 0 }
+
+fn Host.new() -> Host {
+  var heap = ObjectHeap<Value>.new(u64(Random.below(Int.max_value())))
+  root = heap.new_object()
+  Host { heap, root }
+}
+
+fn Host.set(edit self, name: Str, n: Int) {
+  @heap.set(@root, name, :number(n))
+  if @heap.should_collect() { @collect() }
+}
+
+fn Host.remove(edit self, name: Str, n: Int) {
+  expect_that(@heap.remove(@root, name) == Value.number(n))
+  if @heap.should_collect() { @collect() }
+}
+
+// Memory is at its highest during a collection, and isn't given back to the system at once.
+fn Host.collect(edit self) {
+  @heap.collect([:object(@root)])
+  @peak_memory = max(@peak_memory, runtime.read(:resident) else panic("this is a native program"))
+}
+
+// Collects, and checks that what's left is one chain of shapes with this many names.
+fn Host.expect_chain(edit self, width: Int) {
+  @collect()
+  Stats { shapes, lists, list_entries, names, .. } = @heap.stats()
+  expect_that(shapes == width + 1 and lists == 1 and list_entries == width and names == width)
+}
+
+type Order = oldest_first | newest_first | shuffled
+
+fn remove_all(order: Order) {
+  var host = Host.new(), numbers = List.filled_by(200_000, n => n), rng = random.new(1)
+  for n in numbers { host.set("key{n}", n) }
+  match order {
+    :oldest_first => {}
+    :newest_first => numbers.reverse()
+    :shuffled => rng.shuffle(edit numbers)
+  }
+
+  for n in numbers { host.remove("key{n}", n) }
+  host.expect_chain(0)
+}
+
+// Returns the process's peak memory.
+fn run_cache(steps: Int) -> Int {
+  width = 100_000
+  var host = Host.new()
+  for n in 0..steps {
+    if n >= width { host.remove("key{n - width}", n - width) }
+    host.set("key{n}", n)
+  }
+
+  expect_that(host.heap.names(host.root) == List.filled_by(width, n => "key{steps - width + n}"))
+  host.expect_chain(width)
+  host.peak_memory
+}
+
+fn add_with_temporary() {
+  var host = Host.new()
+  for n in 0..200_000 {
+    host.set("temp", n)
+    host.remove("temp", n)
+    host.set("key{n}", n)
+  }
+
+  host.expect_chain(200_000)
+}
+
+fn garbage_beside_array() {
+  var heap = ObjectHeap<Value>.new(1), collections = 0
+  roots: List<Value> = [:array(List.filled_by(8_000_000, n => Value.number(n)))]
+  for _ in 0..8_000_000 {
+    _ = heap.new_object()
+    if heap.should_collect() {
+      heap.collect(roots)
+      collections += 1
+    }
+  }
+
+  heap.collect([])
+  heap.report_growth(1_100_000)
+  expect_that(collections <= 3 and heap.should_collect())
+}
+
+fn in_time<R: Owned + Copy>(title: Str, script: fn() -> R) -> R {
+  start = Clock.monotonic()
+  outcome = tasks.isolated(limits: tasks.Limits { cpu: :total(5s) }, () => script())
+  Console.print("{title} took {(Clock.monotonic() - start).ms()} ms")
+  outcome
+}
+
+fn main() {
+  // These come first, while the process has used no other memory.
+  short_peak = in_time("a cache of 600,000 steps", () => run_cache(600_000))
+  long_peak = in_time("a cache of 2,100,000 steps", () => run_cache(2_100_000))
+  Console.print("their peaks were {short_peak >> 20} MB and {long_peak >> 20} MB")
+  expect_that(long_peak < 2 * short_peak)
+
+  for order in Order.all { in_time("removing, {order.name}", () => remove_all(order)) }
+  in_time("adding, with a temporary property", add_with_temporary)
+  in_time("making garbage beside a large array", garbage_beside_array)
+}
