@@ -1,0 +1,156 @@
+// The time for a call mustn't grow with the width of its object. These tests count the steps that
+// the code runs, collections included, so they give the same answer on any machine.
+import random
+import runtime
+import shapes { Object, ObjectHeap, Site }
+import ./values { Value }
+
+type Move =
+  | add
+  | add_own_name
+  | replace
+  | read
+  | remove_oldest
+  | remove_newest
+  | remove_any
+  | temporary
+
+type Moves = List<Move> where 1 <= it.size <= 6
+
+// The moves are repeated, and each is made on all the objects in turn.
+data Script { moves: Moves, is_cached: Bool, is_shape_shared: Bool }
+
+// An object, and the numbers in its properties' names, oldest first or nearly so.
+type Table { object: Object, keys: Deque<Int> }
+
+type Host {
+  heap: ObjectHeap<Value>,
+  tables: List<Table> = [],
+  roots: List<Value> = [],
+  is_cached: Bool,
+  rng: random.Rng = random.new(1),
+}
+
+fn Host.new(script: Script, objects: Int, width: Int) -> Host {
+  var host = Host { heap: ObjectHeap<Value>.new(1), is_cached: script.is_cached }
+  var sites = List.filled_by(width, key => Site("{key}"))
+  for n in 0..objects {
+    object = host.heap.new_object()
+    if not script.is_shape_shared { host.heap.set(object, "only in {n}", :number(n)) }
+    var keys = Deque<Int>()
+    for key, edit site in sites {
+      host.heap.set_cached(object, edit site, :number(key))
+      keys.push_back(key)
+    }
+
+    host.tables.push(Table { object, keys })
+    host.roots.push(:object(object))
+  }
+
+  host.heap.collect(host.roots)
+  host
+}
+
+fn Host.follow_advice(edit self) {
+  if @heap.should_collect() { @heap.collect(@roots) }
+}
+
+fn Host.set(edit self, object: Object, key: Int) {
+  var site = Site("{key}")
+  if @is_cached {
+    @heap.set_cached(object, edit site, :number(key))
+  } else {
+    @heap.set(object, site.name, :number(key))
+  }
+
+  @follow_advice()
+}
+
+fn Host.read(self, object: Object, key: Int) {
+  var site = Site("{key}")
+  found = if @is_cached {
+    @heap.get_cached(object, edit site)
+  } else {
+    @heap.get(object, site.name)
+  }
+
+  expect found == Value.number(key)
+}
+
+fn Host.remove(edit self, object: Object, key: Int) {
+  expect @heap.remove(object, "{key}") == Value.number(key)
+  @follow_advice()
+}
+
+// No earlier move has used the key `fresh`, and every object is given the same one.
+fn Host.make_move(edit self, move: Move, at: Int, fresh: Int) {
+  object = @tables[at].object
+  edit keys = @tables[at].keys
+  if keys.is_empty() or move is :add | :add_own_name {
+    key = if move is :add_own_name { -(fresh * @roots.size + at) } else { fresh }
+    keys.push_back(key)
+    return @set(object, key)
+  }
+
+  any_place = @rng.below(keys.size)
+  key = keys[any_place]
+  match move {
+    :add | :add_own_name | :replace => @set(object, key)
+    :read => @read(object, key)
+    :remove_oldest => @remove(object, keys.pop_front() else panic("it has a key"))
+    :remove_newest => @remove(object, keys.pop_back() else panic("it has a key"))
+    :remove_any => {
+      keys[any_place] = keys[keys.size - 1]
+      _ = keys.pop_back()
+      @remove(object, key)
+    }
+    :temporary => {
+      own = -(fresh * @roots.size + at)
+      for name in [own, fresh] { @set(object, name) }
+      for name in [fresh, own] { @remove(object, name) }
+    }
+  }
+}
+
+fn steps_so_far() -> Int { runtime.read(:test_steps) else panic("this is a test") }
+
+// An object of 20 properties takes up to 6,000 steps for a move.
+const max_steps_per_move = 10_000
+const move_count = 20_000
+
+// Many objects of one shape take little layout data, so what's done for each can outweigh it.
+fn expect_quick(script: Script) {
+  (objects, width) = each((1, 30_000), (16, 5000))
+  var host = Host.new(script, objects, width)
+  start = steps_so_far()
+  for n in 0..move_count {
+    round = n / objects
+    host.make_move(script.moves[round % script.moves.size], n % objects, width + round)
+    expect steps_so_far() - start <= max_steps_per_move * move_count
+  }
+}
+
+test "no move is slow on wide objects" {
+  set_time_limit(120s)
+  expect_quick(Script {
+    moves: [each(Move.all)],
+    is_cached: false,
+    is_shape_shared: each(false, true),
+  })
+}
+
+test "no mix of moves is slow on wide objects" (script: Script) {
+  set_time_limit(120s)
+  expect_quick(script)
+}
+
+test "an object that has become narrow is quick to list and compare, even before a collection" {
+  var heap = ObjectHeap<Value>.new(1)
+  object = heap.new_object()
+  for n in 0..20_000 { heap.set(object, "{n}", :number(n)) }
+  for n in reverse 3..20_000 { _ = heap.remove(object, "{n}") }
+  start = steps_so_far()
+  expect heap.names(object) == ["0", "1", "2"] and heap.same_shape(object, object)
+  expect heap.has_shape(object, heap.hold_shape(object))
+  expect steps_so_far() - start <= max_steps_per_move
+}
