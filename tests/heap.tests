@@ -44,7 +44,7 @@ test "invented names leave nothing behind, even when the last of them survives" 
   expect heap.stats() == fresh.stats() and heap.stats().layout_bytes < 300
 }
 
-// The model's objects have at most 20 properties, and finding one by name isn't proved.
+// The model's objects have at most 60 properties, and finding one by name isn't proved.
 test "wide objects find each property, and no other, after their lists are trimmed" (seed: u64) {
   var heap = ObjectHeap<Value>.new(seed)
   names = List.filled_by(400, n => "p{n}")

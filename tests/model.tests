@@ -2,19 +2,21 @@
 // values. The model has no shapes, and works out which should survive from the spec's words.
 import random
 import shapes { Object, ObjectHeap, ShapeHandle, Site, Stats }
-import ./values { Value }
+import ./values { Value, object_with }
 
 // A step picks objects from those that are live, and names from a small alphabet.
 data Pick { object: u8, name: u8, is_cached: Bool }
 
 type Step =
   | new_object
+  | imitate(u8)
   | set(Pick, Int)
   | set_several(Pick, u8)
   | link(Pick, u8)
   | set_buffer(Pick, u32)
   | get_cached(Pick)
   | remove(Pick)
+  | remove_several(Pick, u8)
   | toggle_root(u8)
   | hold(u8)
   | release(u8)
@@ -35,6 +37,8 @@ type Held { handle: ShapeHandle, names: List<Text> }
 type Run {
   heap: ObjectHeap<Value>,
   alphabet: Size,
+  // A new object is given this many properties at once.
+  first_width: Size = 0,
   live: List<PlainObject> = [],
   dead: List<Object> = [],
   held: List<Held> = [],
@@ -45,10 +49,18 @@ fn Run.name(self, number: Int) -> Text { "p{number % @alphabet}" }
 
 fn Run.position(self, pick: u8) -> Int { Int(pick) % @live.size }
 
+fn Run.add_object(edit self, names: [Text]) {
+  reference = object_with(edit @heap, names.map(name => name[..]))
+  properties = names.map(name => Property { name, value: :text(name) })
+  @live.push(PlainObject { reference, properties })
+}
+
 fn Run.step(edit self, step: Step) {
-  if @live.is_empty() { @live.push(PlainObject { reference: @heap.new_object() }) }
+  first_names = List.filled_by(@first_width, n => @name(n))
+  if @live.is_empty() { @add_object(first_names) }
   match step {
-    :new_object => @live.push(PlainObject { reference: @heap.new_object() })
+    :new_object => @add_object(first_names)
+    :imitate(pick) => @add_object(@live[@position(pick)].names())
     :set(pick, number) => @set(pick, @name(pick.name), :number(number))
     :set_several(pick, count) => for n in 0..Int(count) % 16 {
       @set(pick, @name(Int(pick.name) + n), :text("value {n}"))
@@ -68,6 +80,9 @@ fn Run.step(edit self, step: Step) {
       expect @heap.get_cached(plain.reference, edit site) == plain.value(name)
     }
     :remove(pick) => @remove(pick.object, @name(pick.name))
+    :remove_several(pick, count) => for n in 0..Int(count) % 32 {
+      @remove(pick.object, @name(Int(pick.name) + n))
+    }
     :toggle_root(pick) => {
       at = @position(pick)
       @live[at].is_root = not @live[at].is_root
@@ -193,7 +208,7 @@ test "the heap agrees with the model" (steps: List<Step>, seed: u64) {
 fn random_step(edit rng: random.Rng) -> Step {
   pick = Pick { object: u8(rng.below(256)), name: u8(rng.below(256)), is_cached: rng.below(2) == 0 }
   other = u8(rng.below(256))
-  match rng.below(29) {
+  match rng.below(31) {
     0..=2 => :new_object
     3..=5 => :set(pick, other)
     6 => :set_several(pick, other)
@@ -205,6 +220,8 @@ fn random_step(edit rng: random.Rng) -> Step {
     20 => :new_object_with(other)
     21..=24 => :get_cached(pick)
     25 => :set_buffer(pick, u32(rng.below(1 << 32)))
+    26 => :remove_several(pick, other)
+    27 => :imitate(other)
     else => :collect
   }
 }
@@ -214,6 +231,17 @@ test "the heap agrees with the model over a long script" (seed: u64) {
   var run = Run { heap: ObjectHeap<Value>.new(seed), alphabet: each(3, 20) }
   var rng = random.new(Int.wrap(seed))
   for _ in 0..200 { run.step(random_step(edit rng)) }
+}
+
+// Objects start on either side of the width at which the heap stops giving them a new shape for
+// each removal.
+test "wide objects agree with the model" (seed: u64) {
+  set_time_limit(120s)
+  (alphabet, first_width) = each((36, 32), (60, 45))
+  var run = Run { heap: ObjectHeap<Value>.new(seed), alphabet, first_width }
+  var rng = random.new(Int.wrap(seed))
+  for _ in 0..100 { run.step(random_step(edit rng)) }
+  run.step(:collect)
 }
 
 // The heaps have one seed, and collect together, so that they're as alike as they can be.
