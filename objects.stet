@@ -3,7 +3,7 @@
 part rules/objects
 
 import bitset { BitSet }
-import ./tree { ShapeId }
+import ./tree { ShapeId, max_narrow }
 
 const min_capacity = 4
 
@@ -208,12 +208,15 @@ internal fn Objects.collect(edit self, roots: [V]) -> ignorable Visited {
 
     spec waiting = tracer.pending
     entry = @entries[object.index]
-    @entries[object.index] = Entry { ..entry, start: @values.size, capacity: entry.size }
+    moved = Entry { ..entry, start: @values.size, capacity: capacity_to_keep(entry.size) }
+    @entries[object.index] = moved
     move_and_trace(
       edit old_values[entry.start..entry.start + entry.size],
       edit @values,
       edit tracer,
     )
+
+    for _ in moved.size..moved.capacity { @values.push(none) }
 
     prove if is_traced_plainly<V>() {
       every target: Object {
@@ -224,6 +227,12 @@ internal fn Objects.collect(edit self, roots: [V]) -> ignorable Visited {
 
   @sweep(reached)
   Visited { references, owned_bytes: tracer.owned_bytes }
+}
+
+// A collection leaves a wide object some spare room. Otherwise one more property would move all its
+// values, and doing that to each object would make the next collection due at once.
+fn capacity_to_keep(size: u32) -> u32 {
+  if size > max_narrow { size + size / 4 } else { size }
 }
 
 // Marks each shape that an object has.

@@ -11,6 +11,10 @@ pub type ShapeId = distinct u32
 
 pub const empty_shape = ShapeId(0)
 
+// An object with more properties than this is wide. A call may take a step for each property of a
+// narrow one, but mustn't keep doing that for a wide one.
+pub const max_narrow = 32
+
 // The shape's properties are the first `size` names of `list`, and `name` is the last of them. The
 // empty shape's parent and name mean nothing.
 type Shape {

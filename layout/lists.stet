@@ -84,7 +84,9 @@ pub fn Lists.extend(edit self, list: ListId, used: u32, name: NameId) -> ListId 
 
   var block = @blocks[Int(list)], extended = list
   if used < block.size {
-    block = @copy_block(block, used, max(min_capacity, used + 1))
+    // The copy has some spare room, or the next name would have it copied again, at twice the size.
+    // Doing that for each object would make the next collection due at once.
+    block = @copy_block(block, used, max(min_capacity, used + used / 4 + 1))
     extended = @add(block)
   } else if block.size == block.capacity {
     block = @copy_block(block, used, max(min_capacity, 2 * used))

@@ -65,8 +65,8 @@ test "a branch from a wide shape finds each of its properties, and none from the
   trunk = List.filled_by(300, n => "p{n}")
   _ = object_with(edit heap, trunk.map(name => name[..]))
 
-  // The first new name copies the list, and the second moves it to a larger block.
-  names = trunk[..each(7, 8, 9, 100, 299)] + List.filled_by(each(1, 2), n => "new{n}")
+  // The first new name copies the list, and a hundred move it to a larger block.
+  names = trunk[..each(7, 8, 9, 100, 299)] + List.filled_by(each(1, 2, 100), n => "new{n}")
   branch = object_with(edit heap, names.map(name => name[..]))
   for name in trunk + names {
     expect heap.get(branch, name) == if names.has(name) { some(Value.text(name)) } else { none }
