@@ -20,14 +20,7 @@ pub fn IdTable.new() -> IdTable {
 pub fn IdTable.find(self, hash: u32, has_key: fn(u32) -> Bool) -> u32? {
   claim if result is some(id) { has_key(id) and (id != 0 or not @lacks_zero()) }
 
-  mask = @buckets.size - 1
-  var at = Int(hash) & mask
-  loop {
-    bucket = @buckets[at]
-    if bucket.id == no_id { return none }
-    if bucket.hash == hash and has_key(bucket.id) { return bucket.id }
-    at = (at + 1) & mask
-  }
+  @buckets[try @find_bucket(hash, has_key)].id
 }
 
 // Adds an id whose key isn't in the table yet.
@@ -40,11 +33,32 @@ pub fn IdTable.add(edit self, hash: u32, id: u32) {
   @size += 1
 }
 
+// Adds an id, in place of any that has the same key.
+pub fn IdTable.put(edit self, hash: u32, id: u32, has_key: fn(u32) -> Bool) {
+  require id != no_id
+
+  match @find_bucket(hash, has_key) {
+    some(at) => @buckets[at].id = id
+    none => @add(hash, id)
+  }
+}
+
 pub fn IdTable.bytes(self) -> Int { 8 * @buckets.size }
 
 // The tree relies on never finding its root, whose id is 0.
 pub spec fn IdTable.lacks_zero(self) -> Bool {
   every bucket in @buckets { bucket.id != 0 }
+}
+
+inline fn IdTable.find_bucket(self, hash: u32, has_key: fn(u32) -> Bool) -> Int? {
+  mask = @buckets.size - 1
+  var at = Int(hash) & mask
+  loop {
+    bucket = @buckets[at]
+    if bucket.id == no_id { return none }
+    if bucket.hash == hash and has_key(bucket.id) { return at }
+    at = (at + 1) & mask
+  }
 }
 
 fn IdTable.grow(edit self) {

@@ -16,3 +16,12 @@ test "a search wraps around from the last bucket" {
 
   expect ids.find(0, _ => true) is none
 }
+
+test "an id that's put takes the place of the last one with its key" (keys: List<u8>) {
+  var ids = IdTable.new()
+  for id, key in keys { ids.put(key % 4, u32(id), other => keys[other] == key) }
+  expect ids.size == Set.of(keys).size
+  for key in keys {
+    expect ids.find(key % 4, id => keys[id] == key).map(id => Int(id)) == keys.find_last(key)
+  }
+}
