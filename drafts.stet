@@ -91,20 +91,20 @@ internal fn Drafts.add_name(edit self, object: Object, name: NameId) {
   @bytes += draft.bytes()
 }
 
-// Notes that an object has lost the property at this position, and returns how many it has left.
-internal fn Drafts.add_gap(edit self, object: Object, position: ProofOnly<Int>) -> Size {
-  proved require @get(object) is some(draft) and 0 <= position < draft.slots.size
+// Notes that an object has lost the property in this slot, and returns how many it has left.
+internal fn Drafts.add_gap(edit self, object: Object, slot: ProofOnly<Size>) -> Size {
+  proved require @get(object) is some(draft) and draft.slots.has(slot)
   claim @keeps_others(old self, object)
   claim @get(object) is some(draft)
     and (old self).get(object) is some(before)
     and draft.first_added == before.first_added
     and draft.added == before.added
     and draft.width == before.width - 1
-    and draft.slots == before.slots.without(position)
+    and draft.slots == before.slots.without(before.position(slot))
 
   edit draft = @by_object[object]
   draft.width -= 1
-  draft.slots = proof_only(draft.slots.without(position))
+  draft.slots = proof_only(draft.slots.without(draft.position(slot)))
   draft.width
 }
 
@@ -114,6 +114,9 @@ internal fn Drafts.discard(edit self, object: Object) {
   if @by_object.swap_remove(object) is some(draft) { @bytes -= draft.bytes() }
   if @by_object.is_empty() { @by_object.shrink_to_fit() }
 }
+
+// How many of the object's properties come before the one in this slot.
+pub spec fn Draft.position(self, slot: Size) -> Int { @slots.find(slot) else -1 }
 
 // Apart from one, the same objects have the same drafts as before.
 pub spec fn Drafts.keeps_others(self, before: Drafts, changed: Object) -> Bool {

@@ -1,5 +1,6 @@
 // Keeps objects and their values, and finds the ones that can still be reached. An object's shape
-// is just an id here, and its values are known by their slots.
+// is just an id here, and its values are known by their slots. A slot that has lost its value is a
+// gap.
 part rules/objects
 
 import bitset { BitSet }
@@ -41,7 +42,7 @@ pub fn Tracer.report_owned(edit self, bytes: Int) {
 // How many references a collection followed, and how much memory the values that it traced own.
 pub data Visited { references: Int, owned_bytes: i128 }
 
-// The object has `size` values from `start` on, and room for `capacity`. The generation goes up
+// The object has `size` slots from `start` on, and room for `capacity`. The generation goes up
 // when an object takes the entry and when it's collected. So it's odd in a vacant entry, and no
 // reference can lead there, even one from another heap.
 type Entry { start: Size, size: u32, capacity: u32, generation: u32, shape: ShapeId }
@@ -51,8 +52,8 @@ pub type Objects<V: Traced> {
   // The entries that have an object, so that a sweep needn't visit the rest.
   in_use: List<u32>,
   vacant: List<u32>,
-  // All the objects' values, in one allocation. It has none in spare room, and where values have
-  // moved away.
+  // All the objects' values, in one allocation. It has none in gaps, in spare room, and where
+  // values have moved away.
   values: List<V?>,
   // A new entry starts here. Heaps differ in it, so that one's references don't fit another's.
   first_generation: u32,
@@ -77,6 +78,15 @@ internal fn Objects.is_live(self, object: Object) -> Bool {
 }
 
 internal fn Objects.shape(self, object: Object) -> ShapeId { @entry(object).shape }
+
+internal fn Objects.slot_count(self, object: Object) -> u32 { @entry(object).size }
+
+internal inline fn Objects.is_filled(self, object: Object, slot: Int) -> Bool {
+  claim result == (@value_at(object, slot) is not none)
+
+  entry = @entry(object)
+  @values[entry.start..entry.start + entry.size][slot] is not none
+}
 
 internal fn Objects.value(self, object: Object, slot: Int) -> edit V {
   entry = @entry(object)
@@ -168,6 +178,64 @@ internal fn Objects.remove(edit self, object: Object, shape: ShapeId, slot: Int)
   }
 
   value
+}
+
+// Takes a value out, and leaves a gap so that no other has to move.
+internal fn Objects.leave_gap(edit self, object: Object, slot: Int) -> V {
+  proved require @is_valid()
+  claim @is_valid() and @keeps_others(old self, object) and @is_live(object)
+  claim @shape_of(object) == (old self).shape_of(object)
+  claim @width(object) == (old self).width(object)
+  claim identical(some(result), (old self).value_at(object, slot))
+  claim @value_at(object, slot) is none
+  claim every other in 0..@width(object) {
+    other == slot or identical(@value_at(object, other), (old self).value_at(object, other))
+  }
+
+  entry = @entry(object)
+  @values[entry.start..entry.start + entry.size][slot].take()
+    else panic("a slot in use has a value")
+}
+
+// Returns an object's slots that aren't gaps, in order.
+internal fn Objects.filled_slots(self, object: Object) -> List<Size> {
+  claim @has_values_in(object, result)
+
+  var slots = List<Size>()
+  for slot in 0..@slot_count(object) {
+    if @is_filled(object, slot) { slots.push(slot) }
+  }
+
+  slots
+}
+
+// Moves the values in these slots down to the first ones, and gives the object the shape for them.
+internal fn Objects.close_gaps(edit self, object: Object, shape: ShapeId, slots: [Size]) {
+  proved require @is_valid() and @has_values_in(object, slots)
+  claim @is_valid() and @keeps_others(old self, object)
+  claim @is_live(object) and @shape_of(object) == Int(shape) and @width(object) == slots.size
+  claim every at, slot in slots {
+    identical(@value_at(object, at), (old self).value_at(object, slot))
+  }
+
+  entry = @entry(object)
+  @entries[object.index] = Entry { ..entry, size: u32(slots.size), shape }
+  move_down(edit @values[entry.start..entry.start + entry.size], slots)
+}
+
+fn move_down<V: Traced>(edit values: [V?], slots: [Size]) {
+  proved require is_rising(slots)
+  claim every at, slot in slots { identical(values[at], (old values)[slot]) }
+
+  for at, slot in slots {
+    invariant at == 0 or at - 1 <= slots[at - 1]
+    invariant every done in 0..at { identical(values[done], (old values)[slots[done]]) }
+    invariant every left in 0..values.size {
+      if at == 0 or left > slots[at - 1] { identical(values[left], (old values)[left]) }
+    }
+
+    values.swap(at, slot)
+  }
 }
 
 // Drops each object that the roots don't lead to, and packs the values of the rest together.

@@ -82,3 +82,13 @@ test "objects that grow in turns leave behind room in proportion to their size" 
 
   expect objects.values.size <= 4 * 600
 }
+
+test "gaps leave the other values where they are, until they're closed" {
+  var objects = Objects<Value>.new(0)
+  object = objects.add(ShapeId(5), List.filled_by(5, n => Value.number(n)))
+  for slot in [3, 0] { expect objects.leave_gap(object, slot) == :number(slot) }
+  expect objects.filled_slots(object) == [1, 2, 4] and objects.value(object, 4) == :number(4)
+  objects.close_gaps(object, ShapeId(3), [1, 2, 4])
+  expect objects.slot_count(object) == 3 and objects.shape(object) == ShapeId(3)
+  for at, n in [1, 2, 4] { expect objects.value(object, at) == :number(n) }
+}

@@ -2,6 +2,9 @@
 // same order share a shape, which says where each value sits. A collection drops the objects that
 // can't be reached, and then the shapes, list entries and names that nothing needs any more.
 //
+// A wide object that loses a property has a draft in place of a new shape, as drafts.stet explains.
+// It answers every call as if it had that shape, and gets it by the next collection.
+//
 // Every call that takes an Object, apart from `is_live`, panics if that object has been collected.
 // An object or a handle from a heap with another seed causes a panic too.
 
@@ -10,8 +13,10 @@ pub module
 part rules/heap
 
 import splitmix
+import ./drafts { Drafts }
+import ./layout/names { NameId }
 import ./site
-import ./tree { ShapeId, Tree, empty_shape }
+import ./tree { ShapeId, Tree, empty_shape, max_narrow }
 import ./objects { Objects, is_traced_plainly, value_bytes }
 
 pub type Object = objects.Object
@@ -26,6 +31,7 @@ const min_growth_bytes = 1 << 20
 pub unique type ObjectHeap<V: Traced> {
   objects: Objects<V>,
   tree: Tree,
+  drafts: Drafts,
   // The shape that each handle holds, by the handle's number. Numbers are never reused.
   held: Map<Int, ShapeId> = Map(),
   next_handle: Int,
@@ -58,8 +64,8 @@ pub data Stats {
   // The lengths of all the lists, added up.
   list_entries: Size,
   names: Size,
-  // The memory in shapes, lists, names and their hash tables. Between collections, those tables
-  // also have spare capacity, which isn't counted.
+  // The memory in shapes, lists, names, drafts and their hash tables. Between collections, those
+  // tables also have spare capacity, which isn't counted.
   layout_bytes: Int,
 }
 
@@ -72,6 +78,7 @@ pub fn ObjectHeap.new(seed: u64) -> ObjectHeap<V> {
   ObjectHeap {
     objects: Objects<V>.new(origin),
     tree: Tree.new(seed),
+    drafts: Drafts.new(seed),
     next_handle: Int(origin >> 2),
   }
 }
@@ -92,8 +99,8 @@ pub fn ObjectHeap.get(self, object: Object, name: Str) -> read V? {
   claim if result is some(found) { @has_value(object, name, found) }
 
   shape = @objects.shape(object)
-  slot = try @tree.slot_of(shape, try @tree.names.find(name))
-  @objects.value(object, slot)
+  id = try @tree.names.find(name)
+  @objects.value(object, try @current_slot(object, id, @tree.slot_of(shape, id)))
 }
 
 // Replaces a property's value, or adds the property after the object's others.
@@ -103,16 +110,7 @@ pub fn ObjectHeap.set(edit self, object: Object, name: Str, take value: V) {
 
   shape = @objects.shape(object)
   id = @tree.intern(name)
-  if @tree.slot_of(shape, id) is some(slot) {
-    @objects.value(object, slot) = value
-    prove @objects.keeps_others(old @objects, object)
-    prove @has_set(object, slot, name, old value, old self)
-  } else {
-    @objects.append(object, @tree.with_name(shape, id), value)
-    prove @tree.keeps_all_of(old @tree)
-    prove @changes_only(object, old self)
-    prove @has_set(object, (old self).width(object), name, old value, old self)
-  }
+  @store(object, id, @current_slot(object, id, @tree.slot_of(shape, id)), value)
 }
 
 // The same as `get` for the site's name, and quicker if the site has found that name before.
@@ -122,8 +120,8 @@ pub fn ObjectHeap.get_cached(self, object: Object, edit at: Site) -> read V? {
   claim at.name == old at.name
 
   shape = @objects.shape(object)
-  slot = try at.find_slot(@tree, shape, try at.find_name(@tree))
-  @objects.value(object, slot)
+  id = try at.find_name(@tree)
+  @objects.value(object, try @current_slot(object, id, at.find_slot(@tree, shape, id)))
 }
 
 // The same as `set` for the site's name, and quicker if the site has found that name before.
@@ -134,20 +132,36 @@ pub fn ObjectHeap.set_cached(edit self, object: Object, edit at: Site, take valu
 
   shape = @objects.shape(object)
   id = at.intern_name(edit @tree)
-  if at.find_slot(@tree, shape, id) is some(slot) {
-    @objects.value(object, slot) = value
-    prove @objects.keeps_others(old @objects, object)
-    prove @has_set(object, slot, at.name, old value, old self)
-  } else {
-    @objects.append(object, @tree.with_name(shape, id), value)
-    prove @tree.keeps_all_of(old @tree)
-    prove @changes_only(object, old self)
-    prove @has_set(object, (old self).width(object), at.name, old value, old self)
-  }
+  @store(object, id, @current_slot(object, id, at.find_slot(@tree, shape, id)), value)
 }
 
-// Removes a property and returns its value. The others keep their order, and the object gets the
-// shape that they lead to, so this takes a step for each property after the one that's removed.
+// Returns the slot that has an object's property, given the slot that its shape has for that name.
+inline fn ObjectHeap.current_slot(self, object: Object, name: NameId, in_shape: u32?) -> u32? {
+  if in_shape is some(slot) and @objects.is_filled(object, slot) { return slot }
+
+  added = try (try @draft(object)).slot_of(name)
+  if @objects.is_filled(object, added) { added } else { none }
+}
+
+// Replaces the value in a slot, or adds a property if there's no slot.
+inline fn ObjectHeap.store(edit self, object: Object, name: NameId, found: u32?, take value: V) {
+  if found is some(slot) {
+    @objects.value(object, slot) = value
+    return
+  }
+
+  var shape = @objects.shape(object)
+  if @draft(object) is none {
+    shape = @tree.with_name(shape, name)
+  } else {
+    @drafts.add_name(object, name)
+  }
+
+  @objects.append(object, shape, value)
+}
+
+// Removes a property and returns its value. The others keep their order, and the object has the
+// shape that they lead to.
 pub fn ObjectHeap.remove(edit self, object: Object, name: Str) -> V? {
   claim @changes_only(object, old self)
   claim if result is some(value) {
@@ -157,8 +171,46 @@ pub fn ObjectHeap.remove(edit self, object: Object, name: Str) -> V? {
   }
 
   shape = @objects.shape(object)
-  slot = try @tree.slot_of(shape, try @tree.names.find(name))
-  @objects.remove(object, @tree.without_slot(shape, slot), slot)
+  id = try @tree.names.find(name)
+  slot = try @current_slot(object, id, @tree.slot_of(shape, id))
+  slots = @objects.slot_count(object)
+  if slots <= max_narrow {
+    return @objects.remove(object, @tree.without_slot(shape, slot), slot)
+  }
+
+  if @draft(object) is none { @drafts.start(object, slots) }
+  width = @drafts.add_gap(object, proof_only(Size(slot)))
+  value = @objects.leave_gap(object, slot)
+
+  // Once most of the slots are gaps, there have been enough removals to pay for closing them.
+  if 2 * width < slots { @settle(object) }
+  value
+}
+
+// Only a wide object can have a draft, which saves looking for any other's.
+inline fn ObjectHeap.draft(self, object: Object) -> read drafts.Draft? {
+  if @objects.slot_count(object) <= max_narrow { none } else { @drafts.get(object) }
+}
+
+// If an object has a draft, this gives it the shape that its properties lead to, with no gaps.
+fn ObjectHeap.settle(edit self, object: Object) {
+  if @draft(object) is none { return }
+
+  shape = @tree.shape_with(@name_ids(object))
+  @objects.close_gaps(object, shape, @objects.filled_slots(object))
+  @drafts.discard(object)
+}
+
+// Returns the ids of an object's names, in order.
+fn ObjectHeap.name_ids(self, object: Object) -> List<NameId> {
+  in_shape = @tree.name_ids(@objects.shape(object))
+  draft = @draft(object) else return in_shape
+  in_slots = in_shape + draft.added
+  @objects.filled_slots(object).map(slot => in_slots[slot])
+}
+
+fn ObjectHeap.count_names(self, object: Object) -> Size {
+  @draft(object)?.width else @objects.slot_count(object)
 }
 
 // Returns an object's property names, in the order that it gained them.
@@ -166,13 +218,16 @@ pub fn ObjectHeap.names(self, object: Object) -> List<Text> {
   claim result.size == @width(object)
     and every slot, name in result { name == @property(object, slot) }
 
-  @tree.names_of(@objects.shape(object))
+  if @draft(object) is none { return @tree.names_of(@objects.shape(object)) }
+  @name_ids(object).map(id => Text(@tree.names.spelling(id)))
 }
 
+// This may compare each name, if either object is wide and has lost a property.
 pub fn ObjectHeap.same_shape(self, a: Object, b: Object) -> Bool {
   claim result == (@objects.shape_of(a) == @objects.shape_of(b))
 
-  @objects.shape(a) == @objects.shape(b)
+  if @draft(a) is none and @draft(b) is none { return @objects.shape(a) == @objects.shape(b) }
+  @count_names(a) == @count_names(b) and @name_ids(a) == @name_ids(b)
 }
 
 // Keeps the shape that an object has now, whatever happens to the object.
@@ -180,6 +235,7 @@ pub fn ObjectHeap.hold_shape(edit self, object: Object) -> ShapeHandle {
   claim @held.get(result.number) is some(shape) and Int(shape) == @objects.shape_of(object)
   claim not (old @held).has(result.number) and @changes_only_handle(result.number, old self)
 
+  @settle(object)
   number = @next_handle
   @held[number] = @objects.shape(object)
   @next_handle += 1
@@ -197,7 +253,9 @@ pub fn ObjectHeap.has_shape(self, object: Object, handle: ShapeHandle) -> Bool {
   claim @held.get(handle.number) is some(shape)
     and result == (@objects.shape_of(object) == Int(shape))
 
-  @objects.shape(object) == @held_shape(handle)
+  shape = @held_shape(handle)
+  if @draft(object) is none { return @objects.shape(object) == shape }
+  @count_names(object) == @tree.size_of(shape) and @name_ids(object) == @tree.name_ids(shape)
 }
 
 // Returns a held shape's property names, in order.
@@ -261,6 +319,7 @@ pub fn ObjectHeap.collect(edit self, roots: [V]) {
   // A name survives only if a surviving shape has it.
   claim @tree.uses_every_name()
 
+  for object in @drafts.objects() { @settle(object) }
   visited = @objects.collect(roots)
 
   var needed = List.filled(@tree.count(), false)
@@ -319,7 +378,9 @@ pub fn ObjectHeap.report_growth(edit self, bytes: Int) {
 // host's values own counts if it's given to `report_growth` and `Tracer.report_owned`.
 pub fn ObjectHeap.should_collect(self) -> Bool { @bytes() >= @collect_at_bytes }
 
-fn ObjectHeap.bytes(self) -> Int { @objects.bytes() + @tree.bytes() }
+fn ObjectHeap.bytes(self) -> Int { @objects.bytes() + @layout_bytes() }
+
+fn ObjectHeap.layout_bytes(self) -> Int { @tree.bytes() + @drafts.bytes }
 
 pub fn ObjectHeap.stats(self) -> Stats {
   Stats {
@@ -328,6 +389,6 @@ pub fn ObjectHeap.stats(self) -> Stats {
     lists: @tree.lists.count(),
     list_entries: @tree.lists.entries,
     names: @tree.names.count(),
-    layout_bytes: @tree.bytes(),
+    layout_bytes: @layout_bytes(),
   }
 }

@@ -80,6 +80,15 @@ internal fn Tree.names_of(self, id: ShapeId) -> List<Text> {
   List.filled_by(shape.size, slot => Text(@names.spelling(@lists.name_at(shape.list, slot))))
 }
 
+// Returns the ids of a shape's names, in order.
+internal fn Tree.name_ids(self, id: ShapeId) -> List<NameId> {
+  claim result.size == @width(Int(id))
+  claim every slot, name in result { Int(name) == @key(Int(id), slot) }
+
+  shape = @shapes[Int(id)]
+  List.filled_by(shape.size, slot => @lists.name_at(shape.list, slot))
+}
+
 // Returns the shape that an object has after it gains a property, which it mustn't have already.
 internal fn Tree.with_name(edit self, id: ShapeId, name: NameId) -> ShapeId {
   proved require @is_valid() and Int(name) < @names.count()
@@ -93,6 +102,25 @@ internal fn Tree.with_name(edit self, id: ShapeId, name: NameId) -> ShapeId {
   parent = @shapes[Int(id)]
   list = @lists.extend(parent.list, parent.size, name)
   @add(Shape { parent: id, name, size: parent.size + 1, list })
+}
+
+// Returns the shape that has just these names, no two of which may be the same.
+internal fn Tree.shape_with(edit self, names: [NameId]) -> ShapeId {
+  proved require @is_valid() and every name in names { Int(name) < @names.count() }
+  claim @is_valid() and @keeps_all_of(old self)
+  claim Int(result) < @count() and @width(Int(result)) == names.size
+  claim every slot, name in names { @key(Int(result), slot) == Int(name) }
+
+  var shape = empty_shape
+  for at, name in names {
+    invariant @is_valid() and @keeps_all_of(old self)
+    invariant Int(shape) < @count() and @width(Int(shape)) == at
+    invariant every slot in 0..at { @key(Int(shape), slot) == Int(names[slot]) }
+
+    shape = @with_name(shape, name)
+  }
+
+  shape
 }
 
 // Returns the shape that an object would have if it had never gained the property in this slot.

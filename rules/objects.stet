@@ -29,6 +29,19 @@ pub spec fn Objects.keeps_values(self, before: Objects<V>, object: Object) -> Bo
     }
 }
 
+// These are an object's slots that aren't gaps, in order.
+pub spec fn Objects.has_values_in(self, object: Object, slots: [Size]) -> Bool {
+  is_rising(slots)
+    and (every slot in slots { @value_at(object, slot) is not none })
+    and every slot in 0..@width(object) { @value_at(object, slot) is none or slots.has(slot) }
+}
+
+spec fn is_rising(slots: [Size]) -> Bool {
+  every later in 0..slots.size {
+    every earlier in 0..later { slots[earlier] < slots[later] }
+  }
+}
+
 // An object's entry has moved on to a later generation, so the object isn't live.
 pub spec fn Objects.has_expired(self, object: Object) -> Bool {
   object.index < @entries.size and object.generation < @entries[object.index].generation

@@ -91,7 +91,7 @@ fn sliding_window(edit heap: ObjectHeap<Value>, count: Int) {
   expect_that(heap.stats().list_entries == 20 and heap.stats().layout_bytes < 2000)
 }
 
-// Each name starts a new branch, and so copies a long list.
+// Each name would start a new branch, with a copy of a long list, if it were given a shape.
 fn wide_branches(edit heap: ObjectHeap<Value>, count: Int) {
   wide = heap.new_object()
   for n in 0..1000 { heap.set(wide, "kept{n}", :number(n)) }

@@ -73,18 +73,19 @@ fn remove_all(order: Order) {
   host.expect_chain(0)
 }
 
-// Returns the process's peak memory.
-fn run_cache(steps: Int) -> Int {
+fn run_cache() {
   width = 100_000
-  var host = Host.new()
+  steps = 2_100_000
+  var host = Host.new(), early_peak = 0
   for n in 0..steps {
+    if n == 600_000 { early_peak = host.peak_memory }
     if n >= width { host.remove("key{n - width}", n - width) }
     host.set("key{n}", n)
   }
 
   expect_that(host.heap.names(host.root) == List.filled_by(width, n => "key{steps - width + n}"))
   host.expect_chain(width)
-  host.peak_memory
+  expect_that(host.peak_memory < 2 * early_peak)
 }
 
 fn add_with_temporary() {
@@ -114,20 +115,15 @@ fn garbage_beside_array() {
   expect_that(collections <= 3 and heap.should_collect())
 }
 
-fn in_time<R: Owned + Copy>(title: Str, script: fn() -> R) -> R {
+fn in_time(title: Str, script: fn()) {
   start = Clock.monotonic()
-  outcome = tasks.isolated(limits: tasks.Limits { cpu: :total(5s) }, () => script())
+  tasks.isolated(limits: tasks.Limits { cpu: :total(5s) }, () => script())
   Console.print("{title} took {(Clock.monotonic() - start).ms()} ms")
-  outcome
 }
 
 fn main() {
-  // These come first, while the process has used no other memory.
-  short_peak = in_time("a cache of 600,000 steps", () => run_cache(600_000))
-  long_peak = in_time("a cache of 2,100,000 steps", () => run_cache(2_100_000))
-  Console.print("their peaks were {short_peak >> 20} MB and {long_peak >> 20} MB")
-  expect_that(long_peak < 2 * short_peak)
-
+  // This measures the process's memory, so it has to come first.
+  in_time("a cache that forgets its oldest key", run_cache)
   for order in Order.all { in_time("removing, {order.name}", () => remove_all(order)) }
   in_time("adding, with a temporary property", add_with_temporary)
   in_time("making garbage beside a large array", garbage_beside_array)

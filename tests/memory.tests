@@ -98,3 +98,47 @@ test "collected objects leave only their entries behind, and those are reused" {
 
   expect usages[1] == usages[0] and usages[0].held < 56 * 1025 + 300
 }
+
+test "a collection leaves no trace of the properties that an object has lost" {
+  width = each(0, 32, 33, 500)
+  usages = [0, 300].map(lost => usage_after((edit heap) => {
+    object = heap.new_object()
+    for n in 0..lost { heap.set(object, "lost {n}", :number(n)) }
+    for n in 0..width { heap.set(object, "kept {n}", :number(n)) }
+    for n in 0..lost { _ = heap.remove(object, "lost {n}") }
+    heap.collect([:object(object)])
+  }))
+
+  expect usages[1] == usages[0]
+}
+
+// Another object has made every name, so all that's new is what these ones hold.
+test "what's held for a wide object's changes counts as layout data" {
+  added = each(0, 1000)
+  usages = [false, true].map(has_changes => usage_after((edit heap) => {
+    _ = object_of_width(edit heap, 40 + added)
+    for _ in 0..100 {
+      object = object_of_width(edit heap, 40)
+      if has_changes { _ = heap.remove(object, "kept 0") }
+      for n in 40..40 + added { heap.set(object, "kept {n}", :number(n)) }
+    }
+  }))
+
+  held = usages[1].held - usages[0].held
+  counted = usages[1].layout_bytes - usages[0].layout_bytes
+  expect 0 < held <= 2 * counted and counted <= held
+}
+
+test "however many names pass through a wide object, its heap stays in proportion to its width" {
+  usage = usage_after((edit heap) => {
+    cache = heap.new_object()
+    for n in 0..100_000 {
+      if n >= 1000 { _ = heap.remove(cache, "key{n - 1000}") }
+      heap.set(cache, "key{n}", :number(n))
+      if heap.should_collect() { heap.collect([:object(cache)]) }
+      expect heap.stats().layout_bytes < 2 << 20
+    }
+  })
+
+  expect usage.held < 4 << 20
+}

@@ -148,7 +148,7 @@ test "an object that has become narrow is quick to list and compare, even before
   var heap = ObjectHeap<Value>.new(1)
   object = heap.new_object()
   for n in 0..20_000 { heap.set(object, "{n}", :number(n)) }
-  for n in reverse 3..20_000 { _ = heap.remove(object, "{n}") }
+  for n in 3..20_000 { _ = heap.remove(object, "{n}") }
   start = steps_so_far()
   expect heap.names(object) == ["0", "1", "2"] and heap.same_shape(object, object)
   expect heap.has_shape(object, heap.hold_shape(object))
