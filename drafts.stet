@@ -91,8 +91,8 @@ internal fn Drafts.add_name(edit self, object: Object, name: NameId) {
   @bytes += draft.bytes()
 }
 
-// Notes that an object has lost the property in this slot, and returns how many it has left.
-internal fn Drafts.add_gap(edit self, object: Object, slot: ProofOnly<Size>) -> Size {
+// Notes that an object has lost the property in this slot.
+internal fn Drafts.add_gap(edit self, object: Object, slot: ProofOnly<Size>) {
   proved require @get(object) is some(draft) and draft.slots.has(slot)
   claim @keeps_others(old self, object)
   claim @get(object) is some(draft)
@@ -105,7 +105,6 @@ internal fn Drafts.add_gap(edit self, object: Object, slot: ProofOnly<Size>) -> 
   edit draft = @by_object[object]
   draft.width -= 1
   draft.slots = proof_only(draft.slots.without(draft.position(slot)))
-  draft.width
 }
 
 internal fn Drafts.discard(edit self, object: Object) {

@@ -42,8 +42,9 @@ pub unique type ObjectHeap<V: Traced> {
   // Each live object's shape is in the tree, and the object has one value for each property.
   claim every object: Object {
     if @objects.is_live(object) {
-      shape = @objects.shape_of(object)
-      shape < @tree.count() and @objects.width(object) == @tree.width(shape)
+      is_laid_out(object, @objects, @tree, @drafts)
+    } else {
+      @drafts.get(object) is none
     }
   }
   // So is each held shape, and no handle's number will be given out again.
@@ -106,7 +107,7 @@ pub fn ObjectHeap.get(self, object: Object, name: Str) -> read V? {
 // Replaces a property's value, or adds the property after the object's others.
 pub fn ObjectHeap.set(edit self, object: Object, name: Str, take value: V) {
   claim @changes_only(object, old self)
-  claim any slot in 0..@width(object) { @has_set(object, slot, name, value, old self) }
+  claim any at in 0..@width(object) { @has_set(object, at, name, value, old self) }
 
   shape = @objects.shape(object)
   id = @tree.intern(name)
@@ -127,7 +128,7 @@ pub fn ObjectHeap.get_cached(self, object: Object, edit at: Site) -> read V? {
 // The same as `set` for the site's name, and quicker if the site has found that name before.
 pub fn ObjectHeap.set_cached(edit self, object: Object, edit at: Site, take value: V) {
   claim @changes_only(object, old self)
-  claim any slot in 0..@width(object) { @has_set(object, slot, at.name, value, old self) }
+  claim any place in 0..@width(object) { @has_set(object, place, at.name, value, old self) }
   claim at.name == old at.name
 
   shape = @objects.shape(object)
@@ -137,6 +138,14 @@ pub fn ObjectHeap.set_cached(edit self, object: Object, edit at: Site, take valu
 
 // Returns the slot that has an object's property, given the slot that its shape has for that name.
 inline fn ObjectHeap.current_slot(self, object: Object, name: NameId, in_shape: u32?) -> u32? {
+  proved require @is_live(object)
+  proved require if in_shape is some(slot) {
+    shape = @objects.shape_of(object)
+    slot < @tree.width(shape) and @tree.key(shape, slot) == Int(name)
+  }
+
+  claim if result is some(slot) { @is_slot_for(object, slot, name) }
+
   if in_shape is some(slot) and @objects.is_filled(object, slot) { return slot }
 
   added = try (try @draft(object)).slot_of(name)
@@ -145,6 +154,17 @@ inline fn ObjectHeap.current_slot(self, object: Object, name: NameId, in_shape: 
 
 // Replaces the value in a slot, or adds a property if there's no slot.
 inline fn ObjectHeap.store(edit self, object: Object, name: NameId, found: u32?, take value: V) {
+  proved require @is_live(object) and Int(name) < @tree.names.count()
+  proved require if found is some(slot) { @is_slot_for(object, slot, name) }
+  spec at = if found is some(slot) {
+    (old self).position(object, slot)
+  } else {
+    (old self).width(object)
+  }
+
+  claim @changes_only(object, old self) and 0 <= at < @width(object)
+  claim @has_set(object, at, (old @tree).names.spelled(Int(name)), value, old self)
+
   if found is some(slot) {
     @objects.value(object, slot) = value
     return
@@ -165,7 +185,7 @@ inline fn ObjectHeap.store(edit self, object: Object, name: NameId, found: u32?,
 pub fn ObjectHeap.remove(edit self, object: Object, name: Str) -> V? {
   claim @changes_only(object, old self)
   claim if result is some(value) {
-    any slot in 0..=@width(object) { @has_removed(object, slot, name, value, old self) }
+    any at in 0..=@width(object) { @has_removed(object, at, name, value, old self) }
   } else {
     identical(self, old self)
   }
@@ -175,48 +195,99 @@ pub fn ObjectHeap.remove(edit self, object: Object, name: Str) -> V? {
   slot = try @current_slot(object, id, @tree.slot_of(shape, id))
   slots = @objects.slot_count(object)
   if slots <= max_narrow {
-    return @objects.remove(object, @tree.without_slot(shape, slot), slot)
+    value = @objects.remove(object, @tree.without_slot(shape, slot), slot)
+    prove @has_removed(object, slot, name, value, old self)
+    return value
   }
 
-  if @draft(object) is none { @drafts.start(object, slots) }
-  width = @drafts.add_gap(object, proof_only(Size(slot)))
-  value = @objects.leave_gap(object, slot)
+  value = @leave_gap(object, slot)
 
   // Once most of the slots are gaps, there have been enough removals to pay for closing them.
-  if 2 * width < slots { @settle(object) }
+  if 2 * @count_names(object) < slots { @settle(object) }
+  prove @has_removed(object, (old self).position(object, slot), name, value, old self)
   value
+}
+
+// Takes a value out of a wide object, which gets a draft if it has none.
+fn ObjectHeap.leave_gap(edit self, object: Object, slot: u32) -> V {
+  spec at = (old self).position(object, slot)
+  proved require @is_live(object) and @objects.width(object) > max_narrow
+  proved require 0 <= @position(object, slot) < @width(object)
+    and @slot_at(object, @position(object, slot)) == slot
+  claim @changes_only(object, old self)
+  claim @has_removed(object, at, (old self).property(object, at), result, old self)
+
+  if @draft(object) is none { @drafts.start(object, @objects.slot_count(object)) }
+  prove @drafts.get(object) is some(draft)
+    and draft.slots[at] == slot
+    and draft.position(slot) == at
+  @drafts.add_gap(object, proof_only(Size(slot)))
+  @objects.leave_gap(object, slot)
 }
 
 // Only a wide object can have a draft, which saves looking for any other's.
 inline fn ObjectHeap.draft(self, object: Object) -> read drafts.Draft? {
+  claim @is_live(object) and identical(result, @drafts.get(object))
+
   if @objects.slot_count(object) <= max_narrow { none } else { @drafts.get(object) }
 }
 
 // If an object has a draft, this gives it the shape that its properties lead to, with no gaps.
 fn ObjectHeap.settle(edit self, object: Object) {
+  claim @is_live(object)
+    and @drafts.get(object) is none
+    and @drafts.keeps_others(old @drafts, object)
+  claim @keeps_objects(old self) and @objects.keeps_links(old @objects)
+  claim identical(@held, old @held) and @next_handle == old @next_handle
+
   if @draft(object) is none { return }
 
+  slots = @objects.filled_slots(object)
+  proof objects.slots_are_unique(@objects, object, slots, @drafts.get(object)?.slots else [])
   shape = @tree.shape_with(@name_ids(object))
-  @objects.close_gaps(object, shape, @objects.filled_slots(object))
+  @objects.close_gaps(object, shape, slots)
   @drafts.discard(object)
+}
+
+fn ObjectHeap.settle_all(edit self) {
+  claim every object: Object { @drafts.get(object) is none }
+  claim @keeps_objects(old self) and @objects.keeps_links(old @objects)
+  claim identical(@held, old @held)
+
+  drafted = @drafts.objects()
+  for at, object in drafted {
+    invariant every other: Object { @drafts.get(other) is none or drafted[at..].has(other) }
+    invariant @keeps_objects(old self) and @objects.keeps_links(old @objects)
+    invariant identical(@held, old @held) and @objects.generations_only_grew(old @objects)
+
+    @settle(object)
+  }
 }
 
 // Returns the ids of an object's names, in order.
 fn ObjectHeap.name_ids(self, object: Object) -> List<NameId> {
+  claim @is_live(object) and result.size == @width(object)
+  claim every at, id in result {
+    Int(id) == @key(object, at) and Int(id) < @tree.names.count()
+  }
+
   in_shape = @tree.name_ids(@objects.shape(object))
   draft = @draft(object) else return in_shape
   in_slots = in_shape + draft.added
-  @objects.filled_slots(object).map(slot => in_slots[slot])
+  slots = @objects.filled_slots(object)
+  proof objects.slots_are_unique(@objects, object, slots, draft.slots)
+  slots.map(slot => in_slots[slot])
 }
 
 fn ObjectHeap.count_names(self, object: Object) -> Size {
+  claim result == @width(object)
+
   @draft(object)?.width else @objects.slot_count(object)
 }
 
 // Returns an object's property names, in the order that it gained them.
 pub fn ObjectHeap.names(self, object: Object) -> List<Text> {
-  claim result.size == @width(object)
-    and every slot, name in result { name == @property(object, slot) }
+  claim result.size == @width(object) and every at, name in result { name == @property(object, at) }
 
   if @draft(object) is none { return @tree.names_of(@objects.shape(object)) }
   @name_ids(object).map(id => Text(@tree.names.spelling(id)))
@@ -224,7 +295,7 @@ pub fn ObjectHeap.names(self, object: Object) -> List<Text> {
 
 // This may compare each name, if either object is wide and has lost a property.
 pub fn ObjectHeap.same_shape(self, a: Object, b: Object) -> Bool {
-  claim result == (@objects.shape_of(a) == @objects.shape_of(b))
+  claim if result { @has_same_keys(a, self, b) }
 
   if @draft(a) is none and @draft(b) is none { return @objects.shape(a) == @objects.shape(b) }
   @count_names(a) == @count_names(b) and @name_ids(a) == @name_ids(b)
@@ -232,7 +303,7 @@ pub fn ObjectHeap.same_shape(self, a: Object, b: Object) -> Bool {
 
 // Keeps the shape that an object has now, whatever happens to the object.
 pub fn ObjectHeap.hold_shape(edit self, object: Object) -> ShapeHandle {
-  claim @held.get(result.number) is some(shape) and Int(shape) == @objects.shape_of(object)
+  claim @held.get(result.number) is some(shape) and @has_keys_of(object, Int(shape))
   claim not (old @held).has(result.number) and @changes_only_handle(result.number, old self)
 
   @settle(object)
@@ -250,8 +321,7 @@ pub fn ObjectHeap.release(edit self, take handle: ShapeHandle) {
 }
 
 pub fn ObjectHeap.has_shape(self, object: Object, handle: ShapeHandle) -> Bool {
-  claim @held.get(handle.number) is some(shape)
-    and result == (@objects.shape_of(object) == Int(shape))
+  claim @held.get(handle.number) is some(shape) and if result { @has_keys_of(object, Int(shape)) }
 
   shape = @held_shape(handle)
   if @draft(object) is none { return @objects.shape(object) == shape }
@@ -271,8 +341,8 @@ pub fn ObjectHeap.shape_names(self, handle: ShapeHandle) -> List<Text> {
 // unless there's one value for each of the shape's properties.
 pub fn ObjectHeap.new_object_with(edit self, handle: ShapeHandle, take values: List<V>) -> Object {
   claim @is_live(result) and not (old self).is_live(result) and @changes_only(result, old self)
-  claim @held.get(handle.number) is some(shape) and Int(shape) == @objects.shape_of(result)
-  claim every slot, value in values { identical(@objects.value_at(result, slot), some(value)) }
+  claim @held.get(handle.number) is some(shape) and @has_keys_of(result, Int(shape))
+  claim every slot, value in values { identical(@value_at(result, slot), some(value)) }
 
   shape = @held_shape(handle)
   if values.size != @tree.size_of(shape) { panic("a new object needs one value for each property") }
@@ -299,8 +369,7 @@ pub fn ObjectHeap.collect(edit self, roots: [V]) {
   claim every a: Object {
     every b: Object {
       if @is_live(a) and @is_live(b) {
-        (@objects.shape_of(a) == @objects.shape_of(b))
-          == ((old @objects).shape_of(a) == (old @objects).shape_of(b))
+        if @objects.shape_of(a) == @objects.shape_of(b) { (old self).has_same_keys(a, old self, b) }
       }
     }
   }
@@ -319,7 +388,7 @@ pub fn ObjectHeap.collect(edit self, roots: [V]) {
   // A name survives only if a surviving shape has it.
   claim @tree.uses_every_name()
 
-  for object in @drafts.objects() { @settle(object) }
+  @settle_all()
   visited = @objects.collect(roots)
 
   var needed = List.filled(@tree.count(), false)

@@ -1,7 +1,7 @@
 // The terms that the claims about objects are written in. Nothing calls any of this.
 part of objects
 
-// How many values an object has.
+// How many slots an object has, including any gaps.
 pub spec fn Objects.width(self, object: Object) -> Int {
   if object.index < @entries.size { @entries[object.index].size } else { 0 }
 }
@@ -36,7 +36,11 @@ pub spec fn Objects.has_values_in(self, object: Object, slots: [Size]) -> Bool {
     and every slot in 0..@width(object) { @value_at(object, slot) is none or slots.has(slot) }
 }
 
-spec fn is_rising(slots: [Size]) -> Bool {
+pub spec fn Objects.has_no_gaps(self, object: Object) -> Bool {
+  every slot in 0..@width(object) { @value_at(object, slot) is not none }
+}
+
+pub spec fn is_rising(slots: [Size]) -> Bool {
   every later in 0..slots.size {
     every earlier in 0..later { slots[earlier] < slots[later] }
   }
@@ -69,12 +73,9 @@ pub spec fn Objects.keeps_others(self, before: Objects<V>, changed: Object) -> B
 pub spec fn Objects.is_valid(self) -> Bool {
   @lists_each_entry() and every a, entry in @entries {
     if entry.has_object() {
-      entry.size <= entry.capacity
-        and entry.is_filled(@values)
-        and entry.end() <= @values.size
-        and every b in 0..a {
-          not @entries[b].has_object() or entry.is_apart_from(@entries[b])
-        }
+      entry.size <= entry.capacity and entry.end() <= @values.size and every b in 0..a {
+        not @entries[b].has_object() or entry.is_apart_from(@entries[b])
+      }
     }
   }
 }
@@ -103,8 +104,9 @@ spec fn Entry.has_object(self) -> Bool { @generation % 2 == 0 }
 
 spec fn Entry.end(self) -> Int { @start + @capacity }
 
-spec fn Entry.is_filled<V: Traced>(self, values: [V?]) -> Bool {
-  @start + @size <= values.size and every at in @start..@start + @size { values[at] is not none }
+spec fn Entry.has_same_values<V: Traced>(self, values: [V?], before: [V?]) -> Bool {
+  @start + @size <= min(values.size, before.size)
+    and every at in @start..@start + @size { identical(values[at], before[at]) }
 }
 
 spec fn Entry.is_apart_from(self, other: Entry) -> Bool {
@@ -175,6 +177,16 @@ spec fn Objects.links(self, object: Object, target: Object) -> Bool {
   }
 }
 
+// The same objects are live as before, and each refers to the same ones.
+pub spec fn Objects.keeps_links(self, before: Objects<V>) -> Bool {
+  every object: Object {
+    @is_live(object) == before.is_live(object)
+      and if @is_live(object) {
+        every target: Object { @links(object, target) == before.links(object, target) }
+      }
+  }
+}
+
 // A set has each live object that a root or one of its own live members refers to.
 pub spec fn Objects.is_closed(self, roots: [V], set: [Object]) -> Bool {
   (every target: Object {
@@ -234,4 +246,17 @@ spec fn Objects.has_traced_within(self, set: [Object], reached: BitSet, pending:
   every object: Object {
     if @is_live(object) and (reached.has(object.index) or pending.has(object)) { set.has(object) }
   }
+}
+
+// There's only one list of an object's filled slots.
+pub proof fn slots_are_unique<V: Traced>(
+  objects: Objects<V>,
+  object: Object,
+  a: [Size],
+  b: [Size],
+) {
+  require objects.has_values_in(object, a) and objects.has_values_in(object, b)
+  claim a == b
+
+  same_members_sorted(a, b, (x, y) => x < y)
 }
