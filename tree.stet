@@ -165,13 +165,15 @@ fn Tree.child(self, parent: ShapeId, name: NameId) -> ShapeId? {
     0 < Int(child) < @count()
       and @shapes[Int(child)].parent == parent
       and @shapes[Int(child)].name == name
+  } else {
+    every id in 1..@count() { @shapes[id].parent != parent or @shapes[id].name != name }
   }
 
   first = @shapes[Int(parent)].first_child
   if first == empty_shape { return none }
   if @shapes[Int(first)].name == name { return first }
 
-  hash = @child_hash(parent, name)
+  hash = child_hash(@seed, parent, name)
   ShapeId(
     try @later_children.find(hash, id => @shapes[id].parent == parent and @shapes[id].name == name)
   )
@@ -183,6 +185,11 @@ fn Tree.add(edit self, shape: Shape) -> ShapeId {
   claim identical(@lists, old @lists) and identical(@names, old @names)
   claim if (old @later_children).lacks_zero() and result != empty_shape {
     @later_children.lacks_zero()
+  }
+
+  claim if finds_children(old @shapes, old @later_children, @seed)
+      and Int(shape.parent) < Int(result) {
+    finds_children(@shapes, @later_children, @seed)
   }
 
   claim every id in 0..@shapes.size {
@@ -197,14 +204,14 @@ fn Tree.add(edit self, shape: Shape) -> ShapeId {
   if @shapes[Int(shape.parent)].first_child == empty_shape {
     @shapes[Int(shape.parent)].first_child = ShapeId(id)
   } else {
-    @later_children.add(@child_hash(shape.parent, shape.name), id)
+    @later_children.add(child_hash(@seed, shape.parent, shape.name), id)
   }
 
   ShapeId(id)
 }
 
-fn Tree.child_hash(self, parent: ShapeId, name: NameId) -> u32 {
-  u32.wrap(splitmix.mix(@seed ^ ((u64(parent) << 32) | u64(name))))
+fn child_hash(seed: u64, parent: ShapeId, name: NameId) -> u32 {
+  u32.wrap(splitmix.mix(seed ^ ((u64(parent) << 32) | u64(name))))
 }
 
 // Drops each shape that isn't marked as needed and has no descendant that is, with the names and
@@ -303,7 +310,7 @@ fn Tree.keep_shapes(edit self, survives: [Bool]) -> Renumbering {
   for id in 1..old_shapes.size {
     invariant is_tree(@shapes) and @later_children.lacks_zero() and identical(@lists, old @lists)
     invariant lists_agree(@shapes, @lists)
-    invariant @awaits_lists(new_names)
+    invariant @awaits_lists(new_names) and keeps_names_apart(new_names)
     invariant moves_shapes(new_ids, old_shapes, @shapes) and keeps_order(new_ids)
     invariant moves_names(new_names, old_names, @names) and @uses_every_name()
 
@@ -316,6 +323,25 @@ fn Tree.keep_shapes(edit self, survives: [Bool]) -> Renumbering {
     parent = new_ids[Int(shape.parent)] else panic("a survivor's parent survives")
     name = new_names[Int(shape.name)] else { @names.add_from(old_names, shape.name) }
     new_names[Int(shape.name)] = name
+
+    // The survivors so far have their old names, under the new ids.
+    prove every earlier in 1..id {
+      if new_ids[earlier] is some(other) {
+        renamed(new_names, Int(old_shapes[earlier].name)) == Int(@shapes[Int(other)].name)
+      }
+    }
+
+    // The shape had no twin, and neither its parent nor its name has merged with another.
+    prove every earlier in 1..id {
+      if new_ids[earlier] is some(other) {
+        @shapes[Int(other)].parent != parent or @shapes[Int(other)].name != name
+      }
+    }
+
+    prove every other in 1..@shapes.size {
+      @shapes[other].parent != parent or @shapes[other].name != name
+    }
+
     new_ids[id] = @add(Shape { ..shape, parent, name, first_child: empty_shape })
   }
 

@@ -127,7 +127,7 @@ test "a child isn't confused with another shape that has the same hash" {
   same_name = tree.shape("b")
   same_parent = tree.shape("ay")
   name = tree.intern("b")
-  hash = tree.child_hash(parent, name)
+  hash = child_hash(tree.seed, parent, name)
   for other in [same_name, same_parent] { tree.later_children.add(hash, u32(other)) }
   child = tree.with_name(parent, name)
   expect tree.letters(child) == "ab" and tree.with_name(parent, name) == child

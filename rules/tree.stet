@@ -19,6 +19,8 @@ pub spec fn Tree.is_valid(self) -> Bool {
   is_tree(@shapes)
     and lists_agree(@shapes, @lists)
     and @later_children.lacks_zero()
+    and finds_children(@shapes, @later_children, @seed)
+    and has_no_twins(@shapes)
     and (every id in 1..@shapes.size { @key(id, @width(id) - 1) == Int(@shapes[id].name) })
     and every id in 0..@shapes.size {
       every slot in 0..@width(id) { @key(id, slot) < @names.count() }
@@ -40,6 +42,30 @@ spec fn is_tree(shapes: [Shape]) -> Bool {
       child = Int(shapes[id].first_child)
       child == 0 or (id < child < shapes.size and Int(shapes[child].parent) == id)
     }
+}
+
+// Each shape is either its parent's first child, or is in the table.
+spec fn finds_children(shapes: [Shape], later_children: IdTable, seed: u64) -> Bool {
+  opaque
+
+  every id in 1..shapes.size {
+    shape = shapes[id]
+    shapes.get(Int(shape.parent)) is some(parent)
+      and u32.of(id) is some(narrow_id)
+      and (Int(parent.first_child) == id
+        or later_children.has(child_hash(seed, shape.parent, shape.name), narrow_id))
+  }
+}
+
+// No two shapes add the same name to the same parent.
+spec fn has_no_twins(shapes: [Shape]) -> Bool {
+  opaque
+
+  every later in 1..shapes.size {
+    every earlier in 1..later {
+      shapes[earlier].parent != shapes[later].parent or shapes[earlier].name != shapes[later].name
+    }
+  }
 }
 
 // Each shape's list is long enough for it, and starts with its parent's names.
@@ -70,6 +96,21 @@ pub spec fn Tree.keeps_all_of(self, before: Tree) -> Bool {
 pub spec fn Tree.has_same(self, id: Int, other: Tree, other_id: Int) -> Bool {
   @width(id) == other.width(other_id)
     and every slot in 0..@width(id) { @property(id, slot) == other.property(other_id, slot) }
+}
+
+pub spec fn Tree.has_same_keys(self, a: Int, b: Int) -> Bool {
+  @width(a) == @width(b) and every slot in 0..@width(a) { @key(a, slot) == @key(b, slot) }
+}
+
+// No two shapes have the same names in the same order.
+pub proof fn shape_is_unique(tree: Tree, a: Int, b: Int) {
+  require tree.is_valid() and 0 <= a < tree.count() and 0 <= b < tree.count()
+  decreases a
+  claim if tree.has_same_keys(a, b) { a == b }
+
+  if a > 0 and b > 0 {
+    shape_is_unique(tree, Int(tree.shapes[a].parent), Int(tree.shapes[b].parent))
+  }
 }
 
 // Each list is just as long as a shape that uses it and has no child, and has no spare room. In a
@@ -114,6 +155,8 @@ spec fn Tree.awaits_lists(self, new_names: [NameId?]) -> Bool {
   is_tree(@shapes)
     and lists_agree(@shapes, @lists)
     and @later_children.lacks_zero()
+    and finds_children(@shapes, @later_children, @seed)
+    and has_no_twins(@shapes)
     and (every id in 1..@shapes.size {
       renamed(new_names, @key(id, @width(id) - 1)) == Int(@shapes[id].name)
     })
@@ -152,6 +195,14 @@ spec fn moves_shapes(new_ids: [ShapeId?], before: [Shape], after: [Shape]) -> Bo
 spec fn moves_names(new_names: [NameId?], before: Names, after: Names) -> Bool {
   every name in 0..new_names.size {
     if new_names[name] is some(id) { after.spelled(Int(id)) == before.spelled(name) }
+  }
+}
+
+spec fn keeps_names_apart(new_names: [NameId?]) -> Bool {
+  every later in 0..new_names.size {
+    every earlier in 0..later {
+      new_names[later] is none or new_names[earlier] != new_names[later]
+    }
   }
 }
 
