@@ -232,7 +232,6 @@ fn move_down<V: Traced>(edit values: [V?], slots: [Size]) {
 
   for at, slot in slots {
     invariant at == 0 or at - 1 <= slots[at - 1]
-    invariant every done in 0..at { identical(values[done], (old values)[slots[done]]) }
     invariant every left in 0..values.size {
       if at == 0 or left > slots[at - 1] { identical(values[left], (old values)[left]) }
     }

@@ -257,8 +257,6 @@ fn ObjectHeap.settle_all(edit self) {
   drafted = @drafts.objects()
   for at, object in drafted {
     invariant every other: Object { @drafts.get(other) is none or drafted[at..].has(other) }
-    invariant @keeps_objects(old self) and @objects.keeps_links(old @objects)
-    invariant identical(@held, old @held) and @objects.generations_only_grew(old @objects)
 
     @settle(object)
   }

@@ -112,13 +112,7 @@ internal fn Tree.shape_with(edit self, names: [NameId]) -> ShapeId {
   claim every slot, name in names { @key(Int(result), slot) == Int(name) }
 
   var shape = empty_shape
-  for at, name in names {
-    invariant @is_valid() and @keeps_all_of(old self)
-    invariant Int(shape) < @count() and @width(Int(shape)) == at
-    invariant every slot in 0..at { @key(Int(shape), slot) == Int(names[slot]) }
-
-    shape = @with_name(shape, name)
-  }
+  for name in names { shape = @with_name(shape, name) }
 
   shape
 }

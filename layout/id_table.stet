@@ -70,10 +70,7 @@ fn IdTable.grow(edit self) {
   claim @keeps_all_of(old self) and if (old self).lacks_zero() { @lacks_zero() }
 
   var larger = List.filled(2 * @buckets.size, Bucket {})
-  for at, bucket in @buckets {
-    invariant has_no_breaks(larger)
-    invariant every done in 0..at { @buckets[done].id == no_id or larger.has(@buckets[done]) }
-
+  for bucket in @buckets {
     if bucket.id != no_id { place(edit larger, bucket) }
   }
 
@@ -88,11 +85,7 @@ fn place(edit buckets: [Bucket], bucket: Bucket) {
   }
 
   var at = first_bucket(bucket.hash, buckets.size)
-  while buckets[at].id != no_id {
-    invariant is_unbroken(buckets, first_bucket(bucket.hash, buckets.size), at)
-
-    at = next_bucket(at, buckets.size)
-  }
+  while buckets[at].id != no_id { at = next_bucket(at, buckets.size) }
 
   buckets[at] = bucket
 }

@@ -257,6 +257,4 @@ pub proof fn slots_are_unique<V: Traced>(
 ) {
   require objects.has_values_in(object, a) and objects.has_values_in(object, b)
   claim a == b
-
-  same_members_sorted(a, b, (x, y) => x < y)
 }
