@@ -1,9 +1,7 @@
 # Notes
 
 ## Open questions about the spec
-- **Should a very wide object stop sharing shapes?** Here it doesn't, as the spec says that objects
-  with the same history share one. The price is the quadratic time that README.md describes. Giving
-  such an object a table of its own would avoid that, and would be an exception to rule 3.
+None.
 
 ## Rules that must always hold
 1. A collection never changes a live object: it keeps its properties, their values and their order.
@@ -19,14 +17,19 @@
    and the memory that it holds, depend only on what is still in use.
 7. A site gives the same answers as a lookup by name, whichever heaps it has been used with.
 8. Reporting sizes never changes which objects or shapes a collection keeps.
+9. Whatever has been removed from an object, it has exactly its remaining properties and values, in
+   order, and the same shape as any object with those names in that order.
+10. However many names pass through one object, a host that follows `should_collect` holds memory in
+    proportion to what's still in use.
+11. Averaged over a run, with its collections, `get`, `set`, `remove` and the calls through a site
+    take a time that doesn't grow with the object's width.
 
 ## Other rules
 - The empty shape always survives, since every new object starts with it. So an empty heap still has
   one shape, and one list with no entries.
 - A surviving ancestor shares a surviving child's list, and its own is dropped. Otherwise one object
   of n properties could be left with n lists.
-- A property can be removed. The object then shares the shape of those that gained just its remaining
-  properties, in that order.
+- A property can be removed.
 - A handle holds a shape, and not an object. If it's dropped without `release`, it goes on holding
   the shape for as long as the heap lasts.
 - The package asks for no `Random`, so heaps with one seed can't tell each other's objects or handles
@@ -36,5 +39,8 @@
 - A reference to a collected object, in a root or a value, keeps nothing alive and isn't an error
   until it's used. One from a heap with another seed is treated the same way.
 - A site keeps no shape or name alive.
+- Only growth makes a collection due. So after a script drops most of what it had, the heap keeps
+  that memory until it has about doubled since the last collection, or the host collects sooner.
+- A collection leaves an object of more than 32 properties room for a quarter more values.
 - Layout data and values shrink at each collection. The table of objects needn't: it keeps 28 to 56
   bytes for each of the most objects that there have been at once, and reuses them.

@@ -88,21 +88,26 @@ and then `tmp/benchmark`.
 
 | Work | Time for each | Peak memory |
 |-|-:|-:|
-| A read through a site | 3.5 ns | |
-| A read by name | 15 ns | |
-| 10 million short-lived objects of three properties | 34 ns | |
-| 10 million objects, each with a new name | 100 ns | 13 MB |
-| 500,000 names through an object that keeps the last 20 | 480 ns | 13 MB |
-| 50,000 names added to an object of 1,000, and removed | 2,300 ns | |
-| 2 million properties added to one object, and read | 620 ns | 235 MB |
-| 2 million live objects, made and traced ten times | 110 ns | 146 MB |
+| A read through a site | 4 ns | |
+| A read by name | 17 ns | |
+| 10 million short-lived objects of three properties | 38 ns | |
+| 10 million objects, each with a new name | 110 ns | 13 MB |
+| 500,000 names through an object that keeps the last 20 | 520 ns | 13 MB |
+| 2 million names through an object that keeps the last 100,000 | 450 ns | 35 MB |
+| 50,000 names added to an object of 1,000, and removed | 190 ns | |
+| 2 million properties added to one object, and read | 830 ns | 264 MB |
+| 2 million live objects, made and traced ten times | 140 ns | 146 MB |
 
-Two things take longer on a wider object: starting a new branch of the tree copies the shape's
-names, and `remove` makes a shape for each later property. So a script that uses one object as a
-large dictionary can take quadratic time. Removing 16,000 properties, oldest first, takes 5 seconds.
-Adding 40,000 takes 22 seconds if a temporary one is set and removed before each. Each such call
-leaves garbage in proportion to the object's width, so ask `should_collect` after `set` and `remove`,
-and not just after making an object.
+Averaged over a run, with its collections, `get`, `set`, `remove` and the calls through a site take a
+time that doesn't grow with the object's width. So a script can use an object as a cache, a set or a
+queue. That makes garbage without making any object, so ask `should_collect` after `set` and `remove`
+too.
+
+When an object of more than 32 properties loses one, the heap puts off working out its new shape until
+the next collection, or sooner if the shape is held or most of the properties go. Meanwhile every call
+answers as if it had that shape, but `same_shape`, `has_shape` and `hold_shape` can take time in
+proportion to its width, as `names` always does. `stats` doesn't count that shape yet, and counts what's
+held in its place in `layout_bytes`.
 
 A collection takes time in proportion to the objects, values, references and layout data in the heap.
 
@@ -128,19 +133,21 @@ type of value, and a program that imports the package doesn't have to prove them
   `report_growth` changes nothing but when a collection is due.
 - Every live object has one value for each of its properties, and `names` lists those in order.
   `shape_names` does the same for a handle.
-- `same_shape` and `has_shape` are true just when the shapes are one and the same.
-- `set` stores the value under its name, in that name's slot or a new last one, and leaves the
+- `same_shape` and `has_shape` are true just when the names are the same and in the same order,
+  whatever has been removed.
+- `set` stores the value under its name, in that name's place or a new last one, and leaves the
   object's other properties alone. `remove` takes out just the property whose value it returns, and
   the rest keep their order. `get` never returns another property's value.
 - What's said here of `get` and `set` holds through a site too, whichever heaps it has been used with.
 
 **Where the proofs stop:**
-- Finding things through the hash tables is only tested. So it isn't proved that `get`, `remove` or
-  a site finds a property that's there, that no name is added twice, or that objects with the same
-  names come to share a shape.
+- Finding a name by its spelling, and a property by its name, is only tested. So it isn't proved that
+  `get`, `remove` or a site finds a property that's there, or that no name is added twice. "The same
+  names" above means the same stored names, so two copies of one spelling would count as different.
 - The claims are about calls that return. It's proved that a collection never finds a shape, name or
   value that it needs to be gone. It isn't proved that a call ends, or that it never panics otherwise.
-- The claims are about the tables' sizes. The memory that's really held is only tested.
+- The claims are about the tables' sizes. The memory that's really held, the time that calls take and
+  what `should_collect` says are only tested.
 
 **Tested,** against a plain model on generated scripts, and on examples:
 - Each property is found by its name, and no other is, in objects of up to 300 properties.
@@ -150,11 +157,15 @@ type of value, and a program that imports the package doesn't have to prove them
 - A site gives the same answers as a lookup by name, across collections, and between two heaps.
 - Each call refuses an object or a handle from a heap with another seed.
 - By the runtime's count, a collection leaves the same memory as if there had been no dead shapes,
-  names or handles, and `layout_bytes` is then within 1 KB of what a thousand shapes hold.
+  names or handles, or removed properties. `layout_bytes` is then within 1 KB of what a thousand shapes
+  hold, and between collections it counts what's held for a wide object's changes.
+- Mixes of adding, replacing, reading and removing take a bounded number of steps each, on one object
+  of 30,000 properties and on 16 of 5,000.
 - `stats`, and that `should_collect` waits in proportion to what the last collection visited, and
   counts the sizes that are reported.
 
 The benchmark also checks how much layout data is left after millions of invented names.
+test/large_scripts.stet checks time and peak memory on objects of 100,000 properties and more.
 
 **Checked at run time,** with a panic: using a collected object, using an object or a handle from a
 heap with another seed, giving `new_object_with` the wrong number of values, reporting a negative size,

@@ -16,6 +16,7 @@ table Scenario    | count: Int | unit: Str {
   short_lived     | 10_000_000 | "object of 3 properties"
   endless_names   | 10_000_000 | "object with a new name"
   sliding_window  | 500_000    | "name through an object of 20"
+  wide_window     | 2_000_000  | "name through an object of 100,000"
   wide_branches   | 50_000     | "new name on an object of 1000"
   one_wide_object | 2_000_000  | "property, added and read"
   late_survivor   | 2_000_000  | "shape, made and then collected"
@@ -76,11 +77,11 @@ fn endless_names(edit heap: ObjectHeap<Value>, count: Int) {
 }
 
 // Uses one object as a cache that forgets its oldest entry, which changes the whole of its shape.
-fn sliding_window(edit heap: ObjectHeap<Value>, count: Int) {
+fn sliding_window(edit heap: ObjectHeap<Value>, count: Int, width: Int) {
   cache = heap.new_object()
   for n in 0..count {
-    if n >= 20 {
-      expect_that(heap.remove(cache, "key{n - 20}") == Value.number(n - 20))
+    if n >= width {
+      expect_that(heap.remove(cache, "key{n - width}") == Value.number(n - width))
     }
 
     heap.set(cache, "key{n}", :number(n))
@@ -88,7 +89,7 @@ fn sliding_window(edit heap: ObjectHeap<Value>, count: Int) {
   }
 
   heap.collect([:object(cache)])
-  expect_that(heap.stats().list_entries == 20 and heap.stats().layout_bytes < 2000)
+  expect_that(heap.stats().list_entries == width and heap.stats().layout_bytes < 100 * width)
 }
 
 // Each name would start a new branch, with a copy of a long list, if it were given a shape.
@@ -146,7 +147,8 @@ fn run(scenario: Scenario) {
     :get_cached => read_points(edit heap, count, true)
     :short_lived => short_lived(edit heap, count)
     :endless_names => endless_names(edit heap, count)
-    :sliding_window => sliding_window(edit heap, count)
+    :sliding_window => sliding_window(edit heap, count, 20)
+    :wide_window => sliding_window(edit heap, count, 100_000)
     :wide_branches => wide_branches(edit heap, count)
     :one_wide_object => one_wide_object(edit heap, count)
     :late_survivor => late_survivor(edit heap, count)
