@@ -4,11 +4,13 @@
 None.
 
 ## Rules that must always hold
-1. A collection never changes a live object: it keeps its properties, their values and their order.
-2. An object stays exactly as long as the host can reach it, and a reference to one that was
-   collected never leads to another.
-3. Objects that gained the same properties in the same order have the same shape, before and after
-   a collection, and none sees a property that only a longer shape on its list has.
+1. A collection never changes a live object: it keeps its prototype, its properties, their values and
+   their order.
+2. A collection keeps just the objects that the roots lead to, through values and prototypes, and a
+   reference to one that was collected never leads to another.
+3. Objects that gained the same properties in the same order have the same shape, whatever their
+   prototypes, before and after a collection, and none sees a property that only a longer shape on
+   its list has.
 4. A shape survives a collection if a live object, a host handle or a surviving descendant needs it,
    and otherwise it's dropped.
 5. After a collection, each list is just as long as the longest surviving shape that uses it, and
@@ -23,6 +25,17 @@ None.
     proportion to what's still in use.
 11. Averaged over a run, with its collections, `get`, `set`, `remove` and the calls through a site
     take a time that doesn't grow with the object's width.
+12. An inherited read gives the current value from the nearest object that has the name, whatever has
+    changed and wherever its site has been used.
+13. No chain of prototypes ever loops. A change that would make one fails, and changes nothing.
+14. Repeating an inherited read through a site, on any objects with one prototype, takes a time that
+    doesn't grow with the chain's length, whether or not it finds the name. It may walk the chain again
+    only after a collection, or after an object that has served as a prototype gains or loses a name or
+    changes its own prototype.
+15. Making an object takes no longer on a long chain, and changing one's properties takes no longer when
+    many inherit from it. Listing a chain's names takes time in proportion to its objects and properties.
+16. What the heap remembers to speed up reads keeps nothing alive, and counts as layout data and toward
+    the next collection. Straight after one, the layout counts are what they'd be with no prototypes.
 
 ## Other rules
 - The empty shape always survives, since every new object starts with it. So an empty heap still has
@@ -39,8 +52,12 @@ None.
 - A reference to a collected object, in a root or a value, keeps nothing alive and isn't an error
   until it's used. One from a heap with another seed is treated the same way.
 - A site keeps no shape or name alive.
+- Giving an object the prototype that it already has isn't a change, so no read walks a chain again.
+- An inherited read through a site stores its name, even if no object has it. `stats` counts that name
+  until the next collection.
 - Only growth makes a collection due. So after a script drops most of what it had, the heap keeps
   that memory until it has about doubled since the last collection, or the host collects sooner.
 - A collection leaves an object of more than 32 properties room for a quarter more values.
 - Layout data and values shrink at each collection. The table of objects needn't: it keeps 28 to 56
-  bytes for each of the most objects that there have been at once, and reuses them.
+  bytes for each of the most objects that there have been at once, and reuses them. A heap that has
+  used prototypes keeps up to about 16 more for each, which aren't layout data.
