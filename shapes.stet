@@ -5,6 +5,9 @@
 // A wide object that loses a property has a draft in place of a new shape, as drafts.stet explains.
 // It answers every call as if it had that shape, and gets it by the next collection.
 //
+// An object may have a prototype, which it keeps alive. That isn't a property, or part of its
+// shape.
+//
 // Every call that takes an Object, apart from `is_live`, panics if that object has been collected.
 // An object or a handle from a heap with another seed causes a panic too.
 
@@ -15,11 +18,13 @@ part rules/heap
 import splitmix
 import ./drafts { Drafts }
 import ./layout/names { NameId }
+import ./prototypes
 import ./site
 import ./tree { ShapeId, Tree, empty_shape, max_narrow }
 import ./objects { Objects, is_traced_plainly, value_bytes }
 
 pub type Object = objects.Object
+pub type PrototypeLoop = prototypes.PrototypeLoop
 pub type Site = site.Site
 pub type Tracer = objects.Tracer
 pub trait Traced = objects.Traced
@@ -85,15 +90,42 @@ pub fn ObjectHeap.new(seed: u64) -> ObjectHeap<V> {
 }
 
 // Makes an object with no properties.
-pub fn ObjectHeap.new_object(edit self) -> Object {
+pub fn ObjectHeap.new_object(edit self, prototype: Object? = none) -> Object {
   claim @is_live(result) and not (old self).is_live(result) and @width(result) == 0
   claim @changes_only(result, old self)
 
-  @objects.add(empty_shape, [])
+  @add_object(empty_shape, [], prototype)
+}
+
+inline fn ObjectHeap.add_object(
+  edit self,
+  shape: ShapeId,
+  take values: List<V>,
+  prototype: Object?,
+) -> Object {
+  object = @objects.add(shape, values)
+  if prototype is not none {
+    @objects.set_prototype(object, prototype) catch _ { panic("a new object is in no chain") }
+  }
+
+  object
 }
 
 // Returns false once the object has been collected.
 pub fn ObjectHeap.is_live(self, object: Object) -> Bool { @objects.is_live(object) }
+
+pub fn ObjectHeap.prototype(self, object: Object) -> Object? { @objects.prototype(object) }
+
+// Changes an object's prototype, or clears it if given none. It fails, and changes nothing, if that
+// would make a loop. Finding that out may take a step for each object in the new prototype's chain.
+pub fn ObjectHeap.set_prototype(edit self, object: Object, prototype: Object?) fails PrototypeLoop {
+  @objects.set_prototype(object, prototype)
+}
+
+// Says whether `lower` inherits from `upper`, at any distance. No object is above itself.
+pub fn ObjectHeap.is_above(self, upper: Object, lower: Object) -> Bool {
+  @objects.is_above(upper, lower)
+}
 
 pub fn ObjectHeap.get(self, object: Object, name: Str) -> read V? {
   // It never gives another property's value. That it finds each property is only tested.
@@ -350,23 +382,28 @@ pub fn ObjectHeap.shape_names(self, handle: ShapeHandle) -> List<Text> {
 
 // Makes an object of a held shape without looking up any name, as for an object literal. It panics
 // unless there's one value for each of the shape's properties.
-pub fn ObjectHeap.new_object_with(edit self, handle: ShapeHandle, take values: List<V>) -> Object {
+pub fn ObjectHeap.new_object_with(
+  edit self,
+  handle: ShapeHandle,
+  take values: List<V>,
+  prototype: Object? = none,
+) -> Object {
   claim @is_live(result) and not (old self).is_live(result) and @changes_only(result, old self)
   claim @held.get(handle.number) is some(shape) and @has_keys_of(result, Int(shape))
   claim every slot, value in values { identical(@value_at(result, slot), some(value)) }
 
   shape = @held_shape(handle)
   if values.size != @tree.size_of(shape) { panic("a new object needs one value for each property") }
-  @objects.add(shape, values)
+  @add_object(shape, values, prototype)
 }
 
 fn ObjectHeap.held_shape(self, handle: ShapeHandle) -> ShapeId {
   @held.get(handle.number) else panic("this handle is from another heap")
 }
 
-// Drops each object that the roots don't lead to, and all the layout data that's then unused. The
-// roots are the values that the host still holds, such as its stack and its globals. Nothing is
-// ever collected outside this call.
+// Drops each object that the roots don't lead to, through values and prototypes, and all the layout
+// data that's then unused. The roots are the values that the host still holds, such as its stack
+// and its globals. Nothing is ever collected outside this call.
 pub fn ObjectHeap.collect(edit self, roots: [V]) {
   // The objects that stay are just those that the roots lead to.
   claim if is_traced_plainly<V>() { @objects.keeps_just_reachable(roots, old @objects) }

@@ -1,7 +1,7 @@
 // Runs scripts on both the heap and a plain model, in which each object has its own list of named
 // values. The model has no shapes, and works out which should survive from the spec's words.
 import random
-import shapes { Object, ObjectHeap, ShapeHandle, Site, Stats }
+import shapes { Object, ObjectHeap, PrototypeLoop, ShapeHandle, Site, Stats }
 import ./values { Value, object_with }
 
 // A step picks objects from those that are live, and names from a small alphabet.
@@ -9,6 +9,8 @@ data Pick { object: u8, name: u8, is_cached: Bool }
 
 type Step =
   | new_object
+  | new_heir(u8)
+  | set_prototype(u8, u8?)
   | imitate(u8)
   | set(Pick, Int)
   | set_several(Pick, u8)
@@ -20,11 +22,17 @@ type Step =
   | toggle_root(u8)
   | hold(u8)
   | release(u8)
-  | new_object_with(u8)
+  | new_object_with(u8, u8?)
   | collect
 
 data Property { name: Text, value: Value }
-data PlainObject { reference: Object, properties: List<Property> = [], is_root: Bool = true }
+
+data PlainObject {
+  reference: Object,
+  prototype: Object? = none,
+  properties: List<Property> = [],
+  is_root: Bool = true,
+}
 
 fn PlainObject.names(self) -> List<Text> { @properties.map(property => property.name) }
 
@@ -49,6 +57,18 @@ fn Run.name(self, number: Int) -> Text { "p{number % @alphabet}" }
 
 fn Run.position(self, pick: u8) -> Int { Int(pick) % @live.size }
 
+fn Run.reference(self, pick: u8) -> Object { @live[@position(pick)].reference }
+
+fn Run.plain(self, object: Object) -> read PlainObject {
+  @live.first_where(plain => plain.reference == object) else panic("the model has each live object")
+}
+
+fn Run.chain(self, object: Object) -> List<Object> {
+  var chain: List<Object> = [object]
+  while @plain(chain[chain.size - 1]).prototype is some(next) { chain.push(next) }
+  chain
+}
+
 fn Run.add_object(edit self, names: [Text]) {
   reference = object_with(edit @heap, names.map(name => name[..]))
   properties = names.map(name => Property { name, value: :text(name) })
@@ -60,6 +80,11 @@ fn Run.step(edit self, step: Step) {
   if @live.is_empty() { @add_object(first_names) }
   match step {
     :new_object => @add_object(first_names)
+    :new_heir(pick) => {
+      prototype = @reference(pick)
+      @live.push(PlainObject { reference: @heap.new_object(prototype), prototype })
+    }
+    :set_prototype(pick, above) => @set_prototype(pick, above.map(other => @reference(other)))
     :imitate(pick) => @add_object(@live[@position(pick)].names())
     :set(pick, number) => @set(pick, @name(pick.name), :number(number))
     :set_several(pick, count) => for n in 0..Int(count) % 16 {
@@ -95,11 +120,13 @@ fn Run.step(edit self, step: Step) {
       Held { handle, .. } = @held.remove(Int(pick) % @held.size)
       @heap.release(handle)
     }
-    :new_object_with(pick) => if not @held.is_empty() {
+    :new_object_with(pick, above) => if not @held.is_empty() {
       held = @held[Int(pick) % @held.size]
       properties = held.names.map(name => Property { name, value: :text(name) })
-      reference = @heap.new_object_with(held.handle, properties.map(property => property.value))
-      @live.push(PlainObject { reference, properties })
+      prototype = above.map(other => @reference(other))
+      values = properties.map(property => property.value)
+      reference = @heap.new_object_with(held.handle, values, prototype)
+      @live.push(PlainObject { reference, prototype, properties })
     }
     :collect => @collect()
   }
@@ -130,6 +157,18 @@ fn Run.remove(edit self, pick: u8, name: Str) {
   plain.properties.retain(property => property.name != name)
 }
 
+fn Run.set_prototype(edit self, pick: u8, prototype: Object?) {
+  object = @reference(pick)
+  if prototype is some(above) and @chain(above).has(object) {
+    expect @heap.set_prototype(object, prototype) fails PrototypeLoop {}
+    return
+  }
+
+  @heap.set_prototype(object, prototype) catch _ { panic("this makes no loop") }
+  at = @position(pick)
+  @live[at].prototype = prototype
+}
+
 fn Run.collect(edit self) {
   roots = @live.filter(plain => plain.is_root).map(plain => plain.reference)
   @heap.collect(roots.map(root => Value.object(root)))
@@ -151,6 +190,7 @@ fn reachable(objects: [PlainObject], roots: [Object]) -> List<Object> {
   for _ in objects {
     for plain in objects {
       if not reached.has(plain.reference) { continue }
+      if plain.prototype is some(prototype) { reached.push_unique(prototype) }
       for property in plain.properties {
         if property.value is :array([target]) { reached.push_unique(target) }
       }
@@ -195,6 +235,16 @@ fn Run.compare_objects(self) {
       expect @heap.same_shape(plain.reference, @live[other].reference)
         == (all_names[at] == all_names[other])
     }
+
+    @compare_chain(plain)
+  }
+}
+
+fn Run.compare_chain(self, plain: PlainObject) {
+  expect @heap.prototype(plain.reference) == plain.prototype
+  chain = @chain(plain.reference)
+  for other in @live {
+    expect @heap.is_above(other.reference, plain.reference) == chain[1..].has(other.reference)
   }
 }
 
@@ -208,7 +258,8 @@ test "the heap agrees with the model" (steps: List<Step>, seed: u64) {
 fn random_step(edit rng: random.Rng) -> Step {
   pick = Pick { object: u8(rng.below(256)), name: u8(rng.below(256)), is_cached: rng.below(2) == 0 }
   other = u8(rng.below(256))
-  match rng.below(31) {
+  above = if rng.below(4) == 0 { none } else { some(u8(rng.below(256))) }
+  match rng.below(35) {
     0..=2 => :new_object
     3..=5 => :set(pick, other)
     6 => :set_several(pick, other)
@@ -217,11 +268,13 @@ fn random_step(edit rng: random.Rng) -> Step {
     12..=17 => :toggle_root(other)
     18 => :hold(other)
     19 => :release(other)
-    20 => :new_object_with(other)
+    20 => :new_object_with(other, above)
     21..=24 => :get_cached(pick)
     25 => :set_buffer(pick, u32(rng.below(1 << 32)))
     26 => :remove_several(pick, other)
     27 => :imitate(other)
+    28 => :new_heir(other)
+    29..=31 => :set_prototype(other, above)
     else => :collect
   }
 }

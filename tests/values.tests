@@ -21,3 +21,18 @@ pub fn object_with(edit heap: ObjectHeap<Value>, names: [Str]) -> Object {
   for name in names { heap.set(object, name, :text(name)) }
   object
 }
+
+pub fn set_numbers(edit heap: ObjectHeap<Value>, object: Object, numbers: [(Str, Int)]) {
+  for (name, number) in numbers { heap.set(object, name, :number(number)) }
+}
+
+// Makes a chain of three objects, and returns Base, Mid and Leaf.
+pub fn base_mid_leaf(edit heap: ObjectHeap<Value>) -> (Object, Object, Object) {
+  base = heap.new_object()
+  set_numbers(edit heap, base, [("x", 1), ("y", 2)])
+  mid = heap.new_object(prototype: base)
+  set_numbers(edit heap, mid, [("z", 3), ("y", 20)])
+  leaf = heap.new_object(prototype: mid)
+  set_numbers(edit heap, leaf, [("w", 4)])
+  (base, mid, leaf)
+}
