@@ -79,6 +79,10 @@ internal fn Objects.is_live(self, object: Object) -> Bool {
   @entries.get(object.index) is some(entry) and entry.generation == object.generation
 }
 
+internal inline fn Objects.require_live(self, object: Object) {
+  if not @is_live(object) { panic("this object was collected, or is from another heap") }
+}
+
 internal fn Objects.shape(self, object: Object) -> ShapeId { @entry(object).shape }
 
 internal fn Objects.slot_count(self, object: Object) -> u32 { @entry(object).size }
@@ -470,7 +474,7 @@ fn Objects.sweep(edit self, reached: BitSet) {
 fn Objects.entry(self, object: Object) -> Entry { @entries[@live_index(object)] }
 
 inline fn Objects.live_index(self, object: Object) -> u32 {
-  if not @is_live(object) { panic("this object was collected, or is from another heap") }
+  @require_live(object)
   object.index
 }
 

@@ -168,6 +168,32 @@ pub fn ObjectHeap.set_cached(edit self, object: Object, edit at: Site, take valu
   @store(object, id, @current_slot(object, id, at.find_slot(@tree, shape, id)), value)
 }
 
+// Returns a property's value from the nearest object in this one's chain that has the name.
+pub fn ObjectHeap.get_inherited(self, object: Object, name: Str) -> read V? {
+  (holder, slot) = try @find_inherited(object, name)
+  @objects.value(holder, slot)
+}
+
+// Returns the object whose value `get_inherited` gives, which may be this one.
+pub fn ObjectHeap.holder(self, object: Object, name: Str) -> Object? {
+  (try @find_inherited(object, name)).0
+}
+
+fn ObjectHeap.find_inherited(self, object: Object, name: Str) -> (Object, u32)? {
+  @objects.require_live(object)
+  @walk_chain(object, try @tree.names.find(name))
+}
+
+// Returns the nearest object in a chain that has a name, and the slot that it has it in.
+fn ObjectHeap.walk_chain(self, start: Object, name: NameId) -> (Object, u32)? {
+  var object = start
+  loop {
+    in_shape = @tree.slot_of(@objects.shape(object), name)
+    if @current_slot(object, name, in_shape) is some(slot) { return (object, slot) }
+    object = try @objects.prototype(object)
+  }
+}
+
 // Returns the slot that has an object's property, given the slot that its shape has for that name.
 inline fn ObjectHeap.current_slot(self, object: Object, name: NameId, in_shape: u32?) -> u32? {
   proved require @is_live(object)
@@ -323,6 +349,21 @@ pub fn ObjectHeap.names(self, object: Object) -> List<Text> {
 
   if @draft(object) is none { return @tree.names_of(@objects.shape(object)) }
   @name_ids(object).map(id => Text(@tree.names.spelling(id)))
+}
+
+// Returns an object's own names in order, then its prototype's, and so on up its chain. A name is
+// listed only where it first appears.
+pub fn ObjectHeap.inherited_names(self, object: Object) -> List<Text> {
+  var names = List<Text>(), seen = Set<NameId>(), next = some(object)
+  while next is some(holder) {
+    for id in @name_ids(holder) {
+      if seen.add(id) { names.push(@tree.names.spelling(id)) }
+    }
+
+    next = @objects.prototype(holder)
+  }
+
+  names
 }
 
 // This may compare each name, if either object is wide and has lost a property.

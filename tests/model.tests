@@ -246,6 +246,18 @@ fn Run.compare_chain(self, plain: PlainObject) {
   for other in @live {
     expect @heap.is_above(other.reference, plain.reference) == chain[1..].has(other.reference)
   }
+
+  // The first of these that has a name is the one that's inherited.
+  properties = chain.flat_map(object => @plain(object).properties.map(own => (object, own)))
+  var names = List<Text>()
+  for (_, property) in properties { names.push_unique(property.name) }
+  expect @heap.inherited_names(plain.reference) == names
+  for number in 0..@alphabet {
+    name = @name(number)
+    nearest = properties.first_where(((_, property)) => property.name == name)
+    expect @heap.holder(plain.reference, name) == nearest?.0
+    expect @heap.get_inherited(plain.reference, name) == nearest?.1.value
+  }
 }
 
 // With 3 names, shapes are often shared. With 20, lists are long enough to have an index.

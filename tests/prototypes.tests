@@ -28,6 +28,7 @@ test "a change that would make a loop is refused, and changes nothing" {
   heap.set_prototype(mid, none)
   heap.set_prototype(base, leaf)
   expect heap.prototype(base) == leaf and heap.is_above(mid, base)
+  expect heap.inherited_names(base) == ["x", "y", "w", "z"]
 }
 
 test "an object keeps its prototypes alive, and they don't keep it" {
@@ -73,6 +74,9 @@ type Misuse =
   | set_as_own_prototype
   | is_above
   | is_below
+  | get_inherited
+  | holder
+  | inherited_names
 
 test "a collected object is refused, whether or not its entry has been reused" {
   sim.allow_panics(1)
@@ -94,6 +98,9 @@ test "a collected object is refused, whether or not its entry has been reused" {
       :set_as_own_prototype => heap.set_prototype(dead, dead)
       :is_above => _ = heap.is_above(dead, base)
       :is_below => _ = heap.is_above(base, dead)
+      :get_inherited => _ = heap.get_inherited(dead, "unknown")
+      :holder => _ = heap.holder(dead, "unknown")
+      :inherited_names => _ = heap.inherited_names(dead)
     }
   }) fails tasks.StopReport { reason: :panic, .. }
 }
