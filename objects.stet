@@ -104,6 +104,10 @@ internal fn Objects.prototype(self, object: Object) -> Object? {
   Object { index, generation: @entries[index].generation }
 }
 
+internal fn Objects.has_served(self, object: Object) -> Bool {
+  @prototypes.has_served(object.index)
+}
+
 internal fn Objects.is_above(self, upper: Object, lower: Object) -> Bool {
   @prototypes.is_above(@live_index(upper), @live_index(lower))
 }

@@ -13,6 +13,8 @@ Value is Traced {
 table Scenario    | count: Int | unit: Str {
   get_by_name     | 20_000_000 | "read"
   get_cached      | 20_000_000 | "read"
+  get_inherited   | 20_000_000 | "read six links up, by name"
+  get_method      | 20_000_000 | "read six links up, through a site"
   short_lived     | 10_000_000 | "object of 3 properties"
   endless_names   | 10_000_000 | "object with a new name"
   sliding_window  | 500_000    | "name through an object of 20"
@@ -50,6 +52,32 @@ fn read_points(edit heap: ObjectHeap<Value>, count: Int, is_cached: Bool) {
   }
 
   expect_that(sum == count / 1000 * 499_500)
+}
+
+// Reads the same property of 1000 points in turn, which all inherit it from six links up.
+fn read_methods(edit heap: ObjectHeap<Value>, count: Int, is_cached: Bool) {
+  var class = heap.new_object()
+  heap.set(class, "m", :number(1))
+  for n in 0..5 {
+    class = heap.new_object(prototype: class)
+    heap.set(class, "other{n}", :number(0))
+  }
+
+  shape = heap.hold_shape(new_point(edit heap, 0))
+  points =
+    List.filled_by(1000, n => heap.new_object_with(shape, List.filled(3, Value.number(n)), class))
+  var m = Site("m"), sum = 0
+  for _ in 0..count / 1000 {
+    for point in points {
+      sum += if is_cached {
+        number(heap.get_inherited_cached(point, edit m))
+      } else {
+        number(heap.get_inherited(point, m.name))
+      }
+    }
+  }
+
+  expect_that(sum == count)
 }
 
 fn short_lived(edit heap: ObjectHeap<Value>, count: Int) {
@@ -145,6 +173,8 @@ fn run(scenario: Scenario) {
   match scenario {
     :get_by_name => read_points(edit heap, count, false)
     :get_cached => read_points(edit heap, count, true)
+    :get_inherited => read_methods(edit heap, count, false)
+    :get_method => read_methods(edit heap, count, true)
     :short_lived => short_lived(edit heap, count)
     :endless_names => endless_names(edit heap, count)
     :sliding_window => sliding_window(edit heap, count, 20)

@@ -17,6 +17,7 @@ type Step =
   | link(Pick, u8)
   | set_buffer(Pick, u32)
   | get_cached(Pick)
+  | get_inherited_cached(Pick)
   | remove(Pick)
   | remove_several(Pick, u8)
   | toggle_root(u8)
@@ -47,6 +48,8 @@ type Run {
   alphabet: Size,
   // A new object is given this many properties at once.
   first_width: Size = 0,
+  // Each step is followed by every inherited read through a site, so any stale answer shows.
+  reads_everything: Bool = false,
   live: List<PlainObject> = [],
   dead: List<Object> = [],
   held: List<Held> = [],
@@ -104,6 +107,7 @@ fn Run.step(edit self, step: Step) {
       edit site = @sites.get_or_insert(name, Site(name))
       expect @heap.get_cached(plain.reference, edit site) == plain.value(name)
     }
+    :get_inherited_cached(pick) => @get_inherited_cached(@reference(pick.object), @name(pick.name))
     :remove(pick) => @remove(pick.object, @name(pick.name))
     :remove_several(pick, count) => for n in 0..Int(count) % 32 {
       @remove(pick.object, @name(Int(pick.name) + n))
@@ -132,6 +136,19 @@ fn Run.step(edit self, step: Step) {
   }
 
   @compare_objects()
+  if @reads_everything {
+    for at in 0..@live.size {
+      for number in 0..@alphabet { @get_inherited_cached(@live[at].reference, @name(number)) }
+    }
+  }
+}
+
+fn Run.get_inherited_cached(edit self, object: Object, name: Str) {
+  holder = @chain(object).first_where(above => @plain(above).value(name) is not none)
+  value = if holder is some(above) { @plain(above).value(name) } else { none }
+  edit site = @sites.get_or_insert(name, Site(name))
+  expect @heap.get_inherited_cached(object, edit site) == value
+  expect @heap.holder_cached(object, edit site) == holder
 }
 
 fn Run.set(edit self, pick: Pick, name: Str, value: Value) {
@@ -271,7 +288,7 @@ fn random_step(edit rng: random.Rng) -> Step {
   pick = Pick { object: u8(rng.below(256)), name: u8(rng.below(256)), is_cached: rng.below(2) == 0 }
   other = u8(rng.below(256))
   above = if rng.below(4) == 0 { none } else { some(u8(rng.below(256))) }
-  match rng.below(35) {
+  match rng.below(39) {
     0..=2 => :new_object
     3..=5 => :set(pick, other)
     6 => :set_several(pick, other)
@@ -287,6 +304,7 @@ fn random_step(edit rng: random.Rng) -> Step {
     27 => :imitate(other)
     28 => :new_heir(other)
     29..=31 => :set_prototype(other, above)
+    32..=35 => :get_inherited_cached(pick)
     else => :collect
   }
 }
@@ -307,6 +325,31 @@ test "wide objects agree with the model" (seed: u64) {
   var rng = random.new(Int.wrap(seed))
   for _ in 0..100 { run.step(random_step(edit rng)) }
   run.step(:collect)
+}
+
+// Each heap starts with a chain. They have one seed and share their sites, so that an answer from
+// the wrong heap would look right.
+test "inherited reads through sites agree with the model after every step" (seed: u64) {
+  set_time_limit(120s)
+  (alphabet, first_width, steps) = each((3, 0, 100), (36, 33, 25))
+  var runs = List.filled_by(2, _ => Run {
+    heap: ObjectHeap<Value>.new(seed),
+    alphabet,
+    first_width,
+    reads_everything: true,
+  })
+
+  for edit run in runs {
+    for above in 0..3 { run.step(:new_heir(u8(above))) }
+  }
+
+  var rng = random.new(Int.wrap(seed)), sites = Map<Text, Site>()
+  for _ in 0..steps {
+    edit run = runs[rng.below(2)]
+    swap(edit run.sites, edit sites)
+    run.step(random_step(edit rng))
+    swap(edit run.sites, edit sites)
+  }
 }
 
 // The heaps have one seed, and collect together, so that they're as alike as they can be.

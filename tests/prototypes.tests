@@ -1,5 +1,5 @@
 // Giving objects prototypes, and what that means for shapes and collections.
-import shapes { ObjectHeap, PrototypeLoop, Stats }
+import shapes { ObjectHeap, PrototypeLoop, Site, Stats }
 import sim
 import tasks
 import ./values { Value, base_mid_leaf, set_numbers }
@@ -75,7 +75,9 @@ type Misuse =
   | is_above
   | is_below
   | get_inherited
+  | get_inherited_cached
   | holder
+  | holder_cached
   | inherited_names
 
 test "a collected object is refused, whether or not its entry has been reused" {
@@ -83,7 +85,7 @@ test "a collected object is refused, whether or not its entry has been reused" {
   misuse = each(Misuse.all)
   is_reused = each(false, true)
   expect tasks.isolated(() => {
-    var heap = ObjectHeap<Value>.new(1)
+    var heap = ObjectHeap<Value>.new(1), unknown = Site("unknown")
     (base, dead, _) = base_mid_leaf(edit heap)
     handle = heap.hold_shape(heap.new_object())
     heap.collect([:object(base)])
@@ -99,7 +101,9 @@ test "a collected object is refused, whether or not its entry has been reused" {
       :is_above => _ = heap.is_above(dead, base)
       :is_below => _ = heap.is_above(base, dead)
       :get_inherited => _ = heap.get_inherited(dead, "unknown")
+      :get_inherited_cached => _ = heap.get_inherited_cached(dead, edit unknown)
       :holder => _ = heap.holder(dead, "unknown")
+      :holder_cached => _ = heap.holder_cached(dead, edit unknown)
       :inherited_names => _ = heap.inherited_names(dead)
     }
   }) fails tasks.StopReport { reason: :panic, .. }
