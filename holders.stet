@@ -7,8 +7,8 @@
 import ./layout/names { NameId }
 import ./objects { Object }
 
-// Roughly the memory for an entry in the map.
-const entry_bytes = 32
+// Roughly the memory for an entry in the map, and for its buckets.
+const entry_bytes = 48
 
 pub data Lookup { prototype: Object, name: NameId }
 

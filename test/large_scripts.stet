@@ -2,7 +2,7 @@
 // and panics if it gets a wrong answer or takes more than five seconds.
 import random
 import runtime
-import shapes { Object, ObjectHeap, Stats, Traced, Tracer }
+import shapes { Object, ObjectHeap, Site, Stats, Traced, Tracer }
 import tasks
 
 type Value = number(Int) | object(Object) | array(List<Value>)
@@ -115,6 +115,71 @@ fn garbage_beside_array() {
   expect_that(collections <= 3 and heap.should_collect())
 }
 
+fn read_through_long_chain() {
+  var heap = ObjectHeap<Value>.new(u64(Random.below(Int.max_value())))
+  top = heap.new_object()
+  heap.set(top, "x", :number(0))
+  var bottom = top, x = Site("x"), missing = Site("missing")
+  for _ in 1..1_000_000 {
+    bottom = heap.new_object(prototype: bottom)
+    if heap.should_collect() { heap.collect([:object(bottom)]) }
+  }
+
+  for n in 0..5_000_000 {
+    object = heap.new_object(prototype: bottom)
+    heap.set(object, "y", :number(n))
+    heap.set(top, "x", :number(n))
+    expect_that(heap.get_inherited_cached(object, edit x) == Value.number(n))
+    expect_that(heap.get_inherited_cached(object, edit missing) is none)
+    if heap.should_collect() { heap.collect([:object(bottom)]) }
+  }
+
+  heap.collect([:object(bottom)])
+  expect_that(heap.stats() is Stats { objects: 1_000_000, shapes: 2, .. })
+  expect_that(heap.inherited_names(bottom) == ["x"] and heap.holder(bottom, "x") == top)
+  expect_that(heap.is_above(top, bottom))
+}
+
+// Returns a host whose root is the last of a chain of three objects.
+fn Host.with_chain() -> Host {
+  var host = Host.new()
+  for (name, n) in [("x", 1), ("y", 2)] { host.set(name, n) }
+  host.root = host.heap.new_object(prototype: host.root)
+  for (name, n) in [("z", 3), ("y", 20)] { host.set(name, n) }
+  host.root = host.heap.new_object(prototype: host.root)
+  host.set("w", 4)
+  host
+}
+
+fn Host.expect_little_layout(edit self) {
+  expect_that(@heap.stats().layout_bytes < 4_000_000)
+  if @heap.should_collect() { @collect() }
+}
+
+fn invent_inherited_names() {
+  var host = Host.with_chain()
+  host.collect()
+  first = host.heap.stats()
+  expect_that(first is Stats { objects: 3, shapes: 6, lists: 3, list_entries: 5, names: 4, .. })
+  for n in 0..2_000_000 {
+    var site = Site("missing{n}")
+    expect_that(host.heap.get_inherited_cached(host.root, edit site) is none)
+    host.expect_little_layout()
+  }
+
+  for n in 0..2_000_000 {
+    var site = Site("key{n}")
+    prototype = host.heap.new_object()
+    host.heap.set(prototype, site.name, :number(n))
+    heir = host.heap.new_object(prototype)
+    expect_that(host.heap.get_inherited_cached(heir, edit site) == Value.number(n))
+    host.expect_little_layout()
+  }
+
+  host.collect()
+  expect_that(host.heap.stats() == first)
+}
+
 fn in_time(title: Str, script: fn()) {
   start = Clock.monotonic()
   tasks.isolated(limits: tasks.Limits { cpu: :total(5s) }, () => script())
@@ -127,4 +192,6 @@ fn main() {
   for order in Order.all { in_time("removing, {order.name}", () => remove_all(order)) }
   in_time("adding, with a temporary property", add_with_temporary)
   in_time("making garbage beside a large array", garbage_beside_array)
+  in_time("reading through a chain of a million", read_through_long_chain)
+  in_time("inventing names to inherit", invent_inherited_names)
 }
