@@ -16,6 +16,8 @@ pub type Holders { by_lookup: Map<Lookup, Object?> = Map() }
 
 internal fn Holders.new() -> Holders { Holders {} }
 
+internal fn Holders.is_empty(self) -> Bool { @by_lookup.is_empty() }
+
 internal fn Holders.bytes(self) -> Int { entry_bytes * @by_lookup.size }
 
 // Returns none if this lookup isn't remembered, and some(none) if it found nothing.

@@ -131,7 +131,7 @@ pub fn ObjectHeap.set_prototype(edit self, object: Object, prototype: Object?) f
 // This has to be called whenever an object gains or loses a name, or gets another prototype. Only a
 // prototype's changes can matter, since that's where each remembered lookup starts.
 inline fn ObjectHeap.note_chain_change(edit self, object: Object) {
-  if @objects.has_served(object) { @holders.forget() }
+  if not @holders.is_empty() and @objects.has_served(object) { @holders.forget() }
 }
 
 // Says whether `lower` inherits from `upper`, at any distance. No object is above itself.
