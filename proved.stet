@@ -127,6 +127,25 @@ pub fn collect_then_change<V: Traced>(
   not heap.is_live(object)
 }
 
+// Whatever its site has been used for, an inherited read gives the nearest holder's value.
+pub fn site_reads_nearest<V: Traced + Copy>(
+  edit heap: ObjectHeap<V>,
+  object: Object,
+  edit at: Site,
+) -> V? {
+  claim at.name == old at.name and heap.keeps_objects(old heap) and heap.keeps_handles(old heap)
+  claim if (old heap).remembers_rightly() and heap.finds_own_names() {
+    heap.remembers_rightly()
+      and if result is some(found) {
+        heap.inherits(object, at.name, found)
+      } else {
+        heap.nearest(object, at.name) is none
+      }
+  }
+
+  heap.get_inherited_cached(object, edit at)
+}
+
 // These make the calls that only read a heap, so their claims hold for any type of value too.
 
 // What's said to share a shape has the same names, in the same order.
@@ -149,6 +168,17 @@ pub fn found_name_is_listed<V: Traced>(heap: ObjectHeap<V>, object: Object, edit
 
   is_found = heap.get(object, at.name) is not none or heap.get_cached(object, edit at) is not none
   not is_found or heap.names(object).any(name => name == at.name)
+}
+
+// An inherited read finds a value just when there's a holder.
+pub fn inherited_value_has_holder<V: Traced>(
+  heap: ObjectHeap<V>,
+  object: Object,
+  name: Str,
+) -> Bool {
+  claim if heap.finds_own_names() { result }
+
+  (heap.get_inherited(object, name) is none) == (heap.holder(object, name) is none)
 }
 
 // No object is above itself, so no chain loops.

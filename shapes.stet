@@ -13,7 +13,7 @@
 
 pub module
 
-part rules/heap
+part rules/heap, rules/inheritance
 
 import splitmix
 import ./drafts { Drafts }
@@ -59,6 +59,10 @@ pub unique type ObjectHeap<V: Traced> {
   // A reference to a collected object never leads to another, as proved.stet spells out. The
   // exception lends a value, and makes its changes through a method that this covers.
   claim every method except [get_inherited_cached] { @objects.generations_only_grew(old @objects) }
+  // No change makes a remembered answer stale. `find_inherited_cached` covers the exceptions.
+  claim every pub method except [get_inherited_cached, holder_cached] {
+    if (old self).remembers_rightly() { @remembers_rightly() }
+  }
 
 // The host's hold on a shape, which survives until the handle is given to `release`. Just dropping
 // the handle leaves the shape held. Use it only with the heap that it came from.
@@ -83,6 +87,8 @@ pub data Stats {
 // numbering its objects and handles, which is how it tells them from another heap's. That misses
 // about one object in a billion, and doesn't work between heaps that have the same seed.
 pub fn ObjectHeap.new(seed: u64) -> ObjectHeap<V> {
+  claim result.remembers_rightly()
+
   origin = splitmix.mix(seed)
   ObjectHeap {
     objects: Objects<V>.new(origin),
@@ -170,6 +176,8 @@ pub fn ObjectHeap.set(edit self, object: Object, name: Str, take value: V) {
 
   shape = @objects.shape(object)
   id = @tree.intern(name)
+  prove @forgets_in_time(old self)
+  prove if (old self).remembers_rightly() { @remembers_rightly() }
   @store(object, id, @current_slot(object, id, @tree.slot_of(shape, id)), value)
 }
 
@@ -192,17 +200,29 @@ pub fn ObjectHeap.set_cached(edit self, object: Object, edit at: Site, take valu
 
   shape = @objects.shape(object)
   id = at.intern_name(edit @tree)
+  prove @forgets_in_time(old self)
+  prove if (old self).remembers_rightly() { @remembers_rightly() }
   @store(object, id, @current_slot(object, id, at.find_slot(@tree, shape, id)), value)
 }
 
 // Returns a property's value from the nearest object in this one's chain that has the name.
 pub fn ObjectHeap.get_inherited(self, object: Object, name: Str) -> read V? {
+  claim if @finds_own_names() {
+    if result is some(found) {
+      @inherits(object, name, found)
+    } else {
+      @nearest(object, name) is none
+    }
+  }
+
   (holder, slot) = try @find_inherited(object, name)
   @objects.value(holder, slot)
 }
 
 // Returns the object whose value `get_inherited` gives, which may be this one.
 pub fn ObjectHeap.holder(self, object: Object, name: Str) -> Object? {
+  claim if @finds_own_names() { result == @nearest(object, name) }
+
   (try @find_inherited(object, name)).0
 }
 
@@ -210,7 +230,8 @@ pub fn ObjectHeap.holder(self, object: Object, name: Str) -> Object? {
 // object, so this is quick to repeat on any object with that prototype, however long the chain is.
 //
 // A call that edits the heap can only lend a value as a place, so the result is `edit` to save a
-// copy. It's the holder's own value: writing there would change it for all that inherit it.
+// copy. It's the holder's own value: writing there would change it for all that inherit it. A
+// function like this can't have claims, so proved.stet has them.
 pub fn ObjectHeap.get_inherited_cached(edit self, object: Object, edit at: Site) -> edit V? {
   (holder, slot) = try @find_inherited_cached(object, edit at)
   @objects.value(holder, slot)
@@ -218,44 +239,97 @@ pub fn ObjectHeap.get_inherited_cached(edit self, object: Object, edit at: Site)
 
 // The same as `holder` for the site's name, and as quick as `get_inherited_cached`.
 pub fn ObjectHeap.holder_cached(edit self, object: Object, edit at: Site) -> Object? {
+  claim @keeps_objects(old self) and @keeps_handles(old self) and at.name == old at.name
+  claim if (old self).remembers_rightly() and @finds_own_names() {
+    @remembers_rightly() and result == @nearest(object, at.name)
+  }
+
   (try @find_inherited_cached(object, edit at)).0
 }
 
 fn ObjectHeap.find_inherited_cached(edit self, object: Object, edit at: Site) -> (Object, u32)? {
+  claim @keeps_objects(old self) and @keeps_handles(old self) and at.name == old at.name
+  claim if result is some((holder, slot)) { @holds_in(holder, slot, at.name) }
+  claim if (old self).remembers_rightly() and @finds_own_names() {
+    @remembers_rightly() and result?.0 == @nearest(object, at.name)
+  }
+
   shape = @objects.shape(object)
+  prove @is_live(object)
 
   // A name that no object has needs an id too, so that its absence can be remembered.
   id = at.intern_name(edit @tree)
+  prove @forgets_in_time(old self)
+  prove if (old self).remembers_rightly() { @remembers_rightly() }
+  proof property_is_found(self, object, id)
   if @current_slot(object, id, at.find_slot(@tree, shape, id)) is some(slot) {
     return (object, slot)
   }
 
+  prove if @finds_own_names() { not @has_property(object, at.name) }
   lookup = Lookup { prototype: try @objects.prototype(object), name: id }
-  holder = try (@holders.get(lookup) else { @walk_and_remember(lookup) })
+  found = @holder_above(lookup)
+  prove if @finds_own_names() {
+    @nearest(object, at.name) == @nearest(lookup.prototype, at.name)
+  }
+
+  holder = try found
   slot = @current_slot(holder, id, at.find_slot(@tree, @objects.shape(holder), id))
     else panic("a remembered holder has its name")
   (holder, slot)
 }
 
-fn ObjectHeap.walk_and_remember(edit self, lookup: Lookup) -> Object? {
+// Walks the prototype's chain, unless the answer is remembered.
+fn ObjectHeap.holder_above(edit self, lookup: Lookup) -> Object? {
+  spec name = (old @tree).names.spelled(Int(lookup.name))
+  proved require @is_live(lookup.prototype) and @objects.has_served(lookup.prototype)
+  proved require Int(lookup.name) < @tree.names.count()
+  claim identical(self, ObjectHeap { ..old self, holders: @holders })
+  claim if @finds_own_names() { (old self).finds_own_names() }
+  claim if (old self).remembers_rightly() and @finds_own_names() {
+    @remembers_rightly() and result == @nearest(lookup.prototype, name)
+  }
+
+  if @holders.get(lookup) is some(remembered) { return remembered }
+
   holder = @walk_chain(lookup.prototype, lookup.name)?.0
   @holders.remember(lookup, holder)
+  proof memory_changes_no_answer(self, old self)
   holder
 }
 
 fn ObjectHeap.find_inherited(self, object: Object, name: Str) -> (Object, u32)? {
+  claim if result is some((holder, slot)) { @holds_in(holder, slot, name) }
+  claim if @finds_own_names() { result?.0 == @nearest(object, name) }
+
   @objects.require_live(object)
+  proof name_is_found(self, object, name)
   @walk_chain(object, try @tree.names.find(name))
 }
 
 // Returns the nearest object in a chain that has a name, and the slot that it has it in.
 fn ObjectHeap.walk_chain(self, start: Object, name: NameId) -> (Object, u32)? {
+  spec spelling = @tree.names.spelled(Int(name))
+  proved require @is_live(start) and Int(name) < @tree.names.count()
+  claim if result is some((holder, slot)) { @holds_in(holder, slot, spelling) }
+  claim if @finds_own_names() { result?.0 == @nearest(start, spelling) }
+
   var object = start
   loop {
-    in_shape = @tree.slot_of(@objects.shape(object), name)
-    if @current_slot(object, name, in_shape) is some(slot) { return (object, slot) }
+    invariant @is_live(object)
+    invariant if @finds_own_names() { @nearest(object, spelling) == @nearest(start, spelling) }
+
+    proof property_is_found(self, object, name)
+    if @own_slot(object, name) is some(slot) { return (object, slot) }
     object = try @objects.prototype(object)
   }
+}
+
+fn ObjectHeap.own_slot(self, object: Object, name: NameId) -> u32? {
+  claim if result is some(slot) { @is_slot_for(object, slot, name) }
+
+  shape = @objects.shape(object)
+  @current_slot(object, name, @tree.slot_of(shape, name))
 }
 
 // Returns the slot that has an object's property, given the slot that its shape has for that name.
@@ -286,6 +360,8 @@ inline fn ObjectHeap.store(edit self, object: Object, name: NameId, found: u32?,
 
   claim @changes_only(object, old self) and 0 <= at < @width(object)
   claim @has_set(object, at, (old @tree).names.spelled(Int(name)), value, old self)
+  claim @forgets_in_time(old self)
+  claim if (old self).remembers_rightly() { @remembers_rightly() }
 
   if found is some(slot) {
     @objects.value(object, slot) = value
@@ -317,10 +393,12 @@ pub fn ObjectHeap.remove(edit self, object: Object, name: Str) -> V? {
   id = try @tree.names.find(name)
   slot = try @current_slot(object, id, @tree.slot_of(shape, id))
   @note_chain_change(object)
+  prove if (old self).remembers_rightly() { @remembers_rightly() }
   slots = @objects.slot_count(object)
   if slots <= max_narrow {
     value = @objects.remove(object, @tree.without_slot(shape, slot), slot)
     prove @has_removed(object, slot, name, value, old self)
+    prove @forgets_in_time(old self)
     return value
   }
 
@@ -340,6 +418,10 @@ fn ObjectHeap.leave_gap(edit self, object: Object, slot: u32) -> V {
     and @slot_at(object, @position(object, slot)) == slot
   claim @changes_only(object, old self)
   claim @has_removed(object, at, (old self).property(object, at), result, old self)
+  claim if (old self).remembers_rightly()
+      and (@holders.is_empty() or not @objects.has_served(object)) {
+    @remembers_rightly()
+  }
 
   if @draft(object) is none { @drafts.start(object, @objects.slot_count(object)) }
   prove @drafts.get(object) is some(draft)
@@ -363,6 +445,7 @@ fn ObjectHeap.settle(edit self, object: Object) {
     and @drafts.keeps_others(old @drafts, object)
   claim @keeps_objects(old self) and @objects.keeps_links(old @objects)
   claim identical(@held, old @held) and @next_handle == old @next_handle
+  claim if (old self).remembers_rightly() { @remembers_rightly() }
 
   if @draft(object) is none { return }
 
@@ -526,6 +609,9 @@ pub fn ObjectHeap.collect(edit self, roots: [V]) {
 
   // No draft is left, so every object has its real shape.
   claim every object: Object { @drafts.get(object) is none }
+
+  // Nothing that inherited reads found is remembered.
+  claim @holders.is_empty()
 
   // Every handle still holds a shape with the same properties.
   claim @keeps_handles(old self)
