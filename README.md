@@ -49,14 +49,14 @@ That prints `["x"] needs 2 shapes`, one of which is the empty shape. demo/main.s
 
 | Call | What it does |
 |-|-|
-| `new_object()` | Makes an object with no properties. |
+| `new_object()` | Makes an object with no properties and no prototype. |
 | `get(object, name)`, `set(object, name, value)`, `remove(object, name)` | Reads, writes or removes a property. |
 | `get_cached(object, edit site)`, `set_cached(object, edit site, value)` | Reads or writes through an inline cache. Keep a `Site("x")` for each place in a script that names x. |
 | `names(object)` | Lists the properties, in the order that they were added. |
 | `same_shape(a, b)` | Says whether two objects share a shape. |
 | `hold_shape(object)`, `release(handle)` | Keeps a shape alive with no object, until its handle is released. Dropping the handle doesn't release it. |
 | `new_object_with(handle, values)`, `has_shape(object, handle)`, `shape_names(handle)` | Makes an object of a held shape, tests for that shape, or lists its properties. |
-| `collect(roots)` | Drops the objects that the roots don't lead to, and the layout data that's then unused. |
+| `collect(roots)` | Drops the objects that the roots don't lead to, through values and prototypes, and the layout data that's then unused. |
 | `should_collect()` | Says whether the heap has grown enough for that to be worthwhile. |
 | `report_growth(bytes)`, `tracer.report_owned(bytes)` | Tells the heap that your values have taken more memory, or how much the one being traced owns. |
 | `is_live(object)`, `stats()` | Says whether an object has been kept, or counts what the heap holds. |
@@ -81,6 +81,67 @@ same seed can't tell, and would use an object or a shape of their own.
 
 Any heaps can share a `Site`, since it checks what it remembers each time that it's used.
 
+## Prototypes
+An object has one prototype, which is an object of the same heap, or none. Its *chain* is itself, its
+prototype, that one's prototype, and so on. Here's a class with two instances:
+
+```stet
+import you/shapes { Object, ObjectHeap, Site, Traced, Tracer }
+
+type Value = text(Text) | object(Object)
+
+Value is Traced {
+  fn trace(self, edit tracer: Tracer) {
+    if self is :object(object) { tracer.keep(object) }
+  }
+}
+
+fn main() {
+  var heap = ObjectHeap<Value>.new(seed: u64(Random.below(Int.max_value())))
+  dog = heap.new_object()
+  heap.set(dog, "sound", :text("woof"))
+
+  rex = heap.new_object(prototype: dog)
+  bella = heap.new_object(prototype: dog)
+  heap.set(bella, "sound", :text("yip"))
+
+  // The instances keep their class alive.
+  heap.collect([:object(rex), :object(bella)])
+
+  var sound = Site("sound")
+  for pet in [rex, bella] {
+    if heap.get_inherited_cached(pet, edit sound) is some(:text(text)) { Console.print(text) }
+  }
+
+  heap.set_prototype(dog, rex) catch e { Console.print("{e}") }
+}
+```
+
+That prints `woof`, `yip` and `an object can't inherit from itself`.
+
+| Call | What it does |
+|-|-|
+| `new_object(prototype)`, `new_object_with(handle, values, prototype)` | Makes an object that has a prototype. |
+| `prototype(object)` | Returns an object's prototype, or none. |
+| `set_prototype(object, prototype)` | Changes it, or clears it if given none. If that would make a loop, it fails with `PrototypeLoop` and changes nothing. |
+| `is_above(upper, lower)` | Says whether `lower` inherits from `upper`, at any distance. No object is above itself. |
+| `get_inherited(object, name)`, `get_inherited_cached(object, edit site)` | Reads from the nearest object in the chain that has the name. |
+| `holder(object, name)`, `holder_cached(object, edit site)` | Returns that object. |
+| `inherited_names(object)` | Lists the object's names, then its prototype's, and so on, each only where it first appears. |
+
+The other calls see only an object's own properties. So setting a name hides an inherited one, and
+removing it shows that one again. A prototype is no part of a shape, and a handle keeps none alive. An
+object keeps its prototype alive with no help from your `trace`, and a prototype doesn't keep its heirs.
+
+The two reads through a site edit the heap, which remembers the holder for each prototype and name. So
+repeating one, on any objects with one prototype, takes no longer on a long chain, whether or not it
+finds the name. The heap forgets all of those at a collection, and when an object that has served as a
+prototype gains or loses a name or gets another prototype. They count in `layout_bytes` and toward the
+next collection, so ask `should_collect` after these reads too.
+
+`get_inherited_cached` lends you the holder's own value, and not a copy. Stet only allows that as a
+place, so only read it: a write there would change the value for every object that inherits it.
+
 ## Speed and memory
 test/benchmark.stet prints these, here from one core of an x86-64 machine. They include the time for
 collections, and for building each name. To run it, use `stet build test/benchmark.stet -o tmp/benchmark`
@@ -90,6 +151,8 @@ and then `tmp/benchmark`.
 |-|-:|-:|
 | A read through a site | 4 ns | |
 | A read by name | 17 ns | |
+| An inherited read six links up, through a site | 11 ns | |
+| An inherited read six links up, by name | 35 ns | |
 | 10 million short-lived objects of three properties | 38 ns | |
 | 10 million objects, each with a new name | 110 ns | 13 MB |
 | 500,000 names through an object that keeps the last 20 | 520 ns | 13 MB |
@@ -109,6 +172,10 @@ answers as if it had that shape, but `same_shape`, `has_shape` and `hold_shape` 
 proportion to its width, as `names` always does. `stats` doesn't count that shape yet, and counts what's
 held in its place in `layout_bytes`.
 
+Making an object takes no longer on a long chain, and changing one takes no longer when many inherit
+from it. `get_inherited`, `holder`, `is_above` and `set_prototype` may take a step for each object in a
+chain, and `inherited_names` for each of their properties too.
+
 A collection takes time in proportion to the objects, values, references and layout data in the heap.
 
 ## What's proved, tested and checked
@@ -116,11 +183,11 @@ The claims are in shapes.stet and proved.stet, and rules/ defines their terms. T
 type of value, and a program that imports the package doesn't have to prove them again.
 
 **Proved of a collection:**
-- Every object that stays keeps its properties, their values and their order, and every handle's
-  shape keeps its properties. Objects share a shape afterward exactly when they did before.
-- The objects that stay are just those that the roots lead to, as your `trace` reports it. That's on
-  the condition that `trace` only calls `keep` for its value's objects, and `report_owned` with any
-  sizes, as the one above does.
+- Every object that stays keeps its prototype, its properties, their values and their order, and every
+  handle's shape keeps its properties. Objects share a shape afterward exactly when they did before.
+- The objects that stay are just those that the roots lead to, through prototypes and through values
+  as your `trace` reports them. That's on the condition that `trace` only calls `keep` for its value's
+  objects, and `report_owned` with any sizes, as the ones above do.
 - The shapes that stay are just the empty one, those of live objects and handles, and their ancestors.
   A name stays only if one of those shapes has it.
 - Each list is just as long as the longest surviving shape that uses it. It has no spare slots, and
@@ -140,7 +207,21 @@ type of value, and a program that imports the package doesn't have to prove them
   the rest keep their order. `get` never returns another property's value.
 - What's said here of `get` and `set` holds through a site too, whichever heaps it has been used with.
 
+**Proved of prototypes:**
+- No chain ever loops. `set_prototype` fails just when it would make a loop, and then changes nothing.
+  `is_above` is true just when following prototypes leads from the lower object to the upper.
+- A new object has the prototype that it was given. Only `set_prototype` changes that, and it changes
+  no property and no other object. A live object's prototype is live, whatever your `trace` does.
+- No change to the heap makes an answer that it remembers wrong, and a collection forgets them all. An
+  inherited read through a site changes no object and no handle's properties.
+- An inherited read, by name or through any site, gives the current value from the nearest object that
+  has the name, or nothing if none has it, and `holder` and `holder_cached` give that object. That's on
+  the condition that searching one object finds its own properties, and that no name is added twice.
+  Those are only tested. Through a site, they also have to have held at each such read since the last
+  collection.
+
 **Where the proofs stop:**
+- `inherited_names` is only tested.
 - Finding a name by its spelling, and a property by its name, is only tested. So it isn't proved that
   `get`, `remove` or a site finds a property that's there, or that no name is added twice. "The same
   names" above means the same stored names, so two copies of one spelling would count as different.
@@ -155,6 +236,13 @@ type of value, and a program that imports the package doesn't have to prove them
 - A collection leaves one list for each surviving shape that has no child, and that shape extends it
   without starting another.
 - A site gives the same answers as a lookup by name, across collections, and between two heaps.
+- Inherited reads, holders and listings are right after any mix of changes, on narrow and wide objects,
+  and with sites that are shared between two heaps with one seed.
+- On a chain of 20,000 objects, repeating a read through a site and making an object take a bounded
+  number of steps, as does changing an object that 40,000 inherit from. A listing takes a bounded number
+  for each object.
+- What inherited reads remember counts in `layout_bytes` and makes a collection due, which leaves no
+  trace of it.
 - Each call refuses an object or a handle from a heap with another seed.
 - By the runtime's count, a collection leaves the same memory as if there had been no dead shapes,
   names or handles, or removed properties. `layout_bytes` is then within 1 KB of what a thousand shapes
@@ -165,7 +253,8 @@ type of value, and a program that imports the package doesn't have to prove them
   counts the sizes that are reported.
 
 The benchmark also checks how much layout data is left after millions of invented names.
-test/large_scripts.stet checks time and peak memory on objects of 100,000 properties and more.
+test/large_scripts.stet checks time and peak memory on objects of 100,000 properties and more. It also
+checks time on a chain of a million objects, and layout data after millions of inherited reads.
 
 **Checked at run time,** with a panic: using a collected object, using an object or a handle from a
 heap with another seed, giving `new_object_with` the wrong number of values, reporting a negative size,
