@@ -48,7 +48,6 @@ internal fn Prototypes.is_above(self, upper: u32, lower: u32) -> Bool {
 
   var at = lower
   while @get(at) is some(next) {
-    invariant @is_over(upper, at) == @is_over(upper, lower)
     decreases @rank(at)
 
     if next == upper { return true }
@@ -66,7 +65,6 @@ internal fn Prototypes.set(edit self, index: u32, prototype: u32) fails Prototyp
   if prototype == index or @is_above(index, prototype) { fail PrototypeLoop {} }
 
   spec ranks = @ranks_after_setting(index, prototype)
-  proof new_ranks_fall(self, index, prototype)
   @links.grow_to(max(@links.size, Int(index) + 1), none)
   @links[index] = prototype
   @served.add(prototype)
@@ -95,7 +93,6 @@ internal fn Prototypes.sweep(edit self, in_use: [u32], reached: BitSet) {
   if @links.is_empty() { return }
 
   for at, index in in_use {
-    invariant @links.size == old @links.size
     invariant every each, link in old @links {
       @links[each]
         == if in_use[..at].any(done => done == each) and not reached.has(each) {

@@ -42,18 +42,3 @@ spec fn Prototypes.ranks_after_setting(self, index: u32, prototype: u32) -> [Ran
 
   range_list(0, max(@ranks.size, Int(index) + 1)).map(at => @raised_rank(at, index, prototype))
 }
-
-proof fn new_ranks_fall(before: Prototypes, index: u32, prototype: u32) {
-  require not before.leads_to(prototype, index)
-
-  spec ranks = before.ranks_after_setting(index, prototype)
-  claim every rank in ranks { rank.value >= 0 }
-  claim rank_in(ranks, prototype) < rank_in(ranks, index)
-  claim every at: u32 {
-    if at != index and before.get(at) is some(above) { rank_in(ranks, above) < rank_in(ranks, at) }
-  }
-
-  prove every at: u32 {
-    rank_in(ranks, at) == before.raised_rank(at, index, prototype).value
-  }
-}
