@@ -151,8 +151,8 @@ and then `tmp/benchmark`.
 |-|-:|-:|
 | A read through a site | 4 ns | |
 | A read by name | 17 ns | |
-| An inherited read six links up, through a site | 11 ns | |
-| An inherited read six links up, by name | 35 ns | |
+| An inherited read six links up, through a site | 12 ns | |
+| An inherited read six links up, by name | 37 ns | |
 | 10 million short-lived objects of three properties | 38 ns | |
 | 10 million objects, each with a new name | 110 ns | 13 MB |
 | 500,000 names through an object that keeps the last 20 | 520 ns | 13 MB |
