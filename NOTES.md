@@ -4,10 +4,12 @@
 None.
 
 ## Rules that must always hold
+A collection is a full one (`collect`) or a layout one (`collect_layout`), unless a rule says which.
+
 1. A collection never changes a live object: it keeps its prototype, its properties, their values and
    their order.
-2. A collection keeps just the objects that the roots lead to, through values and prototypes, and a
-   reference to one that was collected never leads to another.
+2. A full collection keeps just the objects that the roots lead to, through values and prototypes, and
+   a reference to one that was collected never leads to another.
 3. Objects that gained the same properties in the same order have the same shape, whatever their
    prototypes, before and after a collection, and none sees a property that only a longer shape on
    its list has.
@@ -23,8 +25,8 @@ None.
    order, and the same shape as any object with those names in that order.
 10. However many names pass through one object, a host that follows `should_collect` holds memory in
     proportion to what's still in use.
-11. Averaged over a run, with its collections, `get`, `set`, `remove` and the calls through a site
-    take a time that doesn't grow with the object's width.
+11. Averaged over a run, with the collections that `should_collect` asks for, `get`, `set`, `remove` and
+    the calls through a site take a time that doesn't grow with the object's width.
 12. An inherited read gives the current value from the nearest object that has the name, whatever has
     changed and wherever its site has been used.
 13. No chain of prototypes ever loops. A change that would make one fails, and changes nothing.
@@ -36,6 +38,13 @@ None.
     many inherit from it. Listing a chain's names takes time in proportion to its objects and properties.
 16. What the heap remembers to speed up reads keeps nothing alive, and counts as layout data and toward
     the next collection. Straight after one, the layout counts are what they'd be with no prototypes.
+17. A layout collection takes no roots, and never calls the host's tracing. It treats every object that
+    hasn't been collected as live, so it drops none, and it changes no handle's properties.
+18. Straight after a layout collection, the counts and the bytes of layout data are what a full one would
+    leave with every object as a root. The memory that it frees is really given back.
+19. A layout collection's time is in proportion to the objects and the layout data in the heap. Handles
+    count as layout data here, and a wide object that has lost a property since the last collection
+    counts by its width, since its values have to move to the slots of its new shape.
 
 ## Other rules
 - The empty shape always survives, since every new object starts with it. So an empty heap still has
@@ -55,9 +64,11 @@ None.
 - Giving an object the prototype that it already has isn't a change, so no read walks a chain again.
 - An inherited read through a site stores its name, even if no object has it. `stats` counts that name
   until the next collection.
-- Only growth makes a collection due. So after a script drops most of what it had, the heap keeps
-  that memory until it has about doubled since the last collection, or the host collects sooner.
-- A collection leaves an object of more than 32 properties room for a quarter more values.
-- Layout data and values shrink at each collection. The table of objects needn't: it keeps 28 to 56
-  bytes for each of the most objects that there have been at once, and reuses them. A heap that has
-  used prototypes keeps up to about 16 more for each, which aren't layout data.
+- Only growth makes a full collection due. So after a script drops most of what it had, the heap keeps
+  that memory until it has about doubled since the last full one, or the host collects sooner.
+- A layout collection doesn't start that wait again, or forget any reported size. What it frees just
+  stops counting, so it can turn `should_collect` from true to false.
+- A full collection leaves an object of more than 32 properties room for a quarter more values.
+- Layout data shrinks at each collection, and the room for values at each full one. The table of objects
+  needn't: it keeps 28 to 56 bytes for each of the most objects that there have been at once, and reuses
+  them. A heap that has used prototypes keeps up to about 16 more for each, which aren't layout data.
