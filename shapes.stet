@@ -1,6 +1,7 @@
 // A heap of dynamic objects for a scripting engine. Objects that gained the same properties in the
 // same order share a shape, which says where each value sits. A collection drops the objects that
-// can't be reached, and then the shapes, list entries and names that nothing needs any more.
+// can't be reached, and then the shapes, list entries and names that nothing needs any more. A
+// layout collection is just that second part, so it needs no roots.
 //
 // A wide object that loses a property has a draft in place of a new shape, as drafts.stet explains.
 // It answers every call as if it had that shape, and gets it by the next collection.
@@ -593,7 +594,7 @@ fn ObjectHeap.held_shape(self, handle: ShapeHandle) -> ShapeId {
 
 // Drops each object that the roots don't lead to, through values and prototypes, and all the layout
 // data that's then unused. The roots are the values that the host still holds, such as its stack
-// and its globals. Nothing is ever collected outside this call.
+// and its globals. No object is ever collected outside this call.
 pub fn ObjectHeap.collect(edit self, roots: [V]) {
   // The objects that stay are just those that the roots lead to.
   claim if is_traced_plainly<V>() { @objects.keeps_just_reachable(roots, old @objects) }
@@ -626,12 +627,30 @@ pub fn ObjectHeap.collect(edit self, roots: [V]) {
   // A name survives only if a surviving shape has it.
   claim @tree.uses_every_name()
 
-  @holders.forget()
-
   // This comes before tracing, so that the values are packed with no gaps. Settling an object that
   // turns out to be dead costs no more than making it did.
   @settle_all()
   visited = @objects.collect(roots)
+  @collect_layout()
+
+  // The next collection has to visit the roots and the handles again, as well as the survivors. It
+  // also has to follow each reference, and one value can have any number of those.
+  kept = visited.owned_bytes + @bytes() + value_bytes * (roots.size + @held.size)
+  work = max(kept, value_bytes * visited.references)
+  @collect_at_bytes = @bytes() + max(work, min_growth_bytes)
+}
+
+// Drops the layout data that no object or handle needs. It takes no roots, never calls `trace` and
+// drops no object, so a host may call it at any time. It leaves the layout data that `collect`
+// would if every object were a root. It doesn't start the wait for `should_collect` again, since
+// any dead objects are still there.
+//
+// Its time is in proportion to the objects, handles and layout data. A wide object that has lost a
+// property since the last collection also takes a step for each of its properties.
+pub fn ObjectHeap.collect_layout(edit self) {
+  // Remembered answers and drafts are layout data too, and have ids that are about to change.
+  @holders.forget()
+  @settle_all()
 
   var needed = List.filled(@tree.count(), false)
   @objects.mark_shapes(edit needed)
@@ -640,12 +659,6 @@ pub fn ObjectHeap.collect(edit self, roots: [V]) {
   new_ids = @tree.collect(needed)
   @objects.renumber_shapes(new_ids)
   renumber_held(edit @held, new_ids)
-
-  // The next collection has to visit the roots and the handles again, as well as the survivors. It
-  // also has to follow each reference, and one value can have any number of those.
-  kept = visited.owned_bytes + @bytes() + value_bytes * (roots.size + @held.size)
-  work = max(kept, value_bytes * visited.references)
-  @collect_at_bytes = @bytes() + max(work, min_growth_bytes)
 }
 
 fn mark_held(held: Map<Int, ShapeId>, edit needed: [Bool]) {
@@ -670,7 +683,7 @@ fn renumber_held(edit held: Map<Int, ShapeId>, new_ids: [ShapeId?]) {
 }
 
 // Says that the host's values have taken this many more bytes, which count as growth until the next
-// collection. A negative size causes a panic.
+// full collection. A negative size causes a panic.
 pub fn ObjectHeap.report_growth(edit self, bytes: Int) {
   require bytes >= 0
 
@@ -680,8 +693,8 @@ pub fn ObjectHeap.report_growth(edit self, bytes: Int) {
   @collect_at_bytes -= bytes
 }
 
-// Says whether the heap has about doubled since the last collection, and has grown by at least a
-// megabyte. It waits longer if there are very many roots, handles or references. So a host that
+// Says whether the heap has about doubled since the last full collection, and has grown by at least
+// a megabyte. It waits longer if there are very many roots, handles or references. So a host that
 // collects whenever this is true spends a bounded share of its time on it, apart from any that its
 // `trace` spends on items that it neither keeps nor reports.
 //
