@@ -80,3 +80,37 @@ test "a layout collection never traces a value" {
   expect heap.stats()
     is Stats { objects: 1000, shapes: 1001, lists: 1000, list_entries: 1000, names: 1000, .. }
 }
+
+type Garbage = objects | reported_growth
+
+test "layout collections don't put off a full one that other garbage calls for" {
+  garbage = each(Garbage.all)
+  waits = [false, true].map(collects_layout => {
+    var heap = ObjectHeap<Value>.new(1), rounds = 0
+    heap.collect([:buffer(2_000_000)])
+    while not heap.should_collect() and rounds < 1000 {
+      match garbage {
+        :objects => for _ in 0..2000 { _ = heap.new_object() }
+        :reported_growth => heap.report_growth(56_000)
+      }
+
+      if collects_layout { heap.collect_layout() }
+      rounds += 1
+    }
+
+    rounds
+  })
+
+  expect waits == [36, 36]
+}
+
+test "what a layout collection frees no longer makes a full one due" {
+  var heap = ObjectHeap<Value>.new(1)
+  object = heap.new_object()
+  name = "n".repeat(2_000_000)
+  heap.set(object, name, :number(1))
+  _ = heap.remove(object, name)
+  expect heap.should_collect()
+  heap.collect_layout()
+  expect not heap.should_collect()
+}

@@ -25,6 +25,7 @@ type Step =
   | release(u8)
   | new_object_with(u8, u8?)
   | collect
+  | collect_layout
 
 data Property { name: Text, value: Value }
 
@@ -133,6 +134,10 @@ fn Run.step(edit self, step: Step) {
       @live.push(PlainObject { reference, prototype, properties })
     }
     :collect => @collect()
+    :collect_layout => {
+      @heap.collect_layout()
+      @expect_no_garbage()
+    }
   }
 
   @compare_objects()
@@ -196,6 +201,11 @@ fn Run.collect(edit self) {
   }
 
   @live.retain(plain => reached.has(plain.reference))
+  @expect_no_garbage()
+}
+
+// The heap has just the model's objects, and the layout data that they and the handles need.
+fn Run.expect_no_garbage(self) {
   expect @dead.all(object => not @heap.is_live(object))
   expect @heap.stats().objects == @live.size
   needed = @live.map(plain => plain.names()) + @held.map(held => held.names)
@@ -288,7 +298,7 @@ fn random_step(edit rng: random.Rng) -> Step {
   pick = Pick { object: u8(rng.below(256)), name: u8(rng.below(256)), is_cached: rng.below(2) == 0 }
   other = u8(rng.below(256))
   above = if rng.below(4) == 0 { none } else { some(u8(rng.below(256))) }
-  match rng.below(39) {
+  match rng.below(41) {
     0..=2 => :new_object
     3..=5 => :set(pick, other)
     6 => :set_several(pick, other)
@@ -305,6 +315,7 @@ fn random_step(edit rng: random.Rng) -> Step {
     28 => :new_heir(other)
     29..=31 => :set_prototype(other, above)
     32..=35 => :get_inherited_cached(pick)
+    36..=37 => :collect_layout
     else => :collect
   }
 }
@@ -325,6 +336,26 @@ test "wide objects agree with the model" (seed: u64) {
   var rng = random.new(Int.wrap(seed))
   for _ in 0..100 { run.step(random_step(edit rng)) }
   run.step(:collect)
+}
+
+// The model has no bytes to count, so a second heap runs the same script.
+test "a layout collection leaves what a full one would with every object as a root" (seed: u64) {
+  set_time_limit(120s)
+  (alphabet, first_width) = each((3, 0), (20, 0), (60, 45))
+  var runs =
+    List.filled_by(2, _ => Run { heap: ObjectHeap<Value>.new(seed), alphabet, first_width })
+  var rng = random.new(Int.wrap(seed))
+  for _ in 0..4 {
+    for _ in 0..12 {
+      step = random_step(edit rng)
+      for edit run in runs { run.step(step) }
+    }
+
+    runs[0].heap.collect_layout()
+    roots = runs[1].live.map(plain => Value.object(plain.reference))
+    runs[1].heap.collect(roots)
+    expect runs[0].heap.stats() == runs[1].heap.stats()
+  }
 }
 
 // Each heap starts with a chain. They have one seed and share their sites, so that an answer from
@@ -361,7 +392,7 @@ test "two heaps that share their sites agree with the model" (seed: u64) {
     step = random_step(edit rng)
     chosen = rng.below(2)
     for at, edit run in runs {
-      if at != chosen and step is not :collect { continue }
+      if at != chosen and step is not :collect | :collect_layout { continue }
       swap(edit run.sites, edit sites)
       run.step(step)
       swap(edit run.sites, edit sites)
