@@ -192,3 +192,67 @@ test "new inherited reads make a collection due, and repeated ones don't" {
   heap.collect([:object(chain[39])])
   expect not heap.should_collect()
 }
+
+type LayoutGarbage = lost_names | long_name | handles | inherited_reads
+
+// None of this leaves any room among the values, which only a full collection gives back.
+fn make_layout_garbage(edit heap: ObjectHeap<Value>, object: Object, garbage: LayoutGarbage) {
+  match garbage {
+    :lost_names => for n in 0..2000 {
+      heap.set(object, "invented {n}", :number(n))
+      _ = heap.remove(object, "invented {n}")
+    }
+    :long_name => {
+      heap.set(object, "n".repeat(10_000), :number(0))
+      _ = heap.remove(object, "n".repeat(10_000))
+    }
+    :handles => make_garbage(edit heap, object, :handles)
+    :inherited_reads => read_inherited(edit heap, [object], "missing", 2000)
+  }
+}
+
+test "a layout collection gives back all the memory of the layout data that it drops" {
+  width = each(0, 8, 9, 40)
+  garbage = each(LayoutGarbage.all)
+  usages = [false, true].map(has_garbage => usage_after((edit heap) => {
+    kept = object_of_width(edit heap, width)
+    heir = heap.new_object(prototype: kept)
+    _handle = heap.hold_shape(kept)
+    heap.set(heir, "temporary", :number(0))
+    _ = heap.remove(heir, "temporary")
+    if has_garbage { make_layout_garbage(edit heap, heir, garbage) }
+    heap.collect_layout()
+  }))
+
+  expect usages[1] == usages[0]
+}
+
+test "a layout collection gives back what was held for a wide object's changes" {
+  usages = [false, true].map(is_settled => usage_after((edit heap) => {
+    object = object_of_width(edit heap, 500)
+    for n in 0..100 { _ = heap.remove(object, "kept {n}") }
+    for n in 0..100 { heap.set(object, "new {n}", :number(n)) }
+    if is_settled { heap.release(heap.hold_shape(object)) }
+    heap.collect_layout()
+  }))
+
+  expect usages[1] == usages[0]
+}
+
+// The objects take turns, so neither's values can just grow at the end of the heap's.
+test "with only layout collections, endless names leave a heap no larger as time goes on" {
+  width = each(20, 100)
+  usages = [2000, 20_000].map(count => usage_after((edit heap) => {
+    caches = [heap.new_object(), heap.new_object()]
+    for n in 0..count {
+      for cache in caches {
+        if n >= width { _ = heap.remove(cache, "key{(n - width).zero_pad(5)}") }
+        heap.set(cache, "key{n.zero_pad(5)}", :number(n))
+      }
+
+      if n % 500 == 499 { heap.collect_layout() }
+    }
+  }))
+
+  expect usages[1] == usages[0]
+}

@@ -154,3 +154,44 @@ test "an object that has become narrow is quick to list and compare, even before
   expect heap.has_shape(object, heap.hold_shape(object))
   expect steps_so_far() - start <= max_steps_per_move
 }
+
+// Returns the steps for a layout collection, for each object and each 100 bytes of layout data.
+fn layout_steps_per_item(edit heap: ObjectHeap<Value>) -> Int {
+  items = heap.stats().objects + heap.stats().layout_bytes.ceil_div(100)
+  start = steps_so_far()
+  heap.collect_layout()
+  (steps_so_far() - start) / items
+}
+
+type Contents = many_values | collected_objects | released_handles | branches | one_draft
+
+test "a layout collection takes a bounded number of steps for each object and piece of layout data" {
+  var heap = ObjectHeap<Value>.new(1)
+  object = heap.new_object()
+  contents = each(Contents.all)
+  match contents {
+    :many_values => {
+      for n in 0..500 { heap.set(object, "{n}", :number(n)) }
+      handle = heap.hold_shape(object)
+      for _ in 0..500 {
+        _ = heap.new_object_with(handle, List.filled(500, Value.number(0)))
+      }
+    }
+    :collected_objects => {
+      for _ in 0..50_000 { _ = heap.new_object(prototype: object) }
+      heap.collect([])
+    }
+    :released_handles => {
+      handles = List.filled_by(50_000, _ => heap.hold_shape(object))
+      for handle in take handles { heap.release(handle) }
+    }
+    :branches => for n in 0..20_000 { heap.set(heap.new_object(), "{n}", :number(n)) }
+    :one_draft => {
+      for n in 0..20_000 { heap.set(object, "{n}", :number(n)) }
+      _ = heap.remove(object, "0")
+    }
+  }
+
+  // Even one step for each of the many values would add about 300.
+  expect layout_steps_per_item(edit heap) <= if contents is :many_values { 250 } else { 1000 }
+}
