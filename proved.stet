@@ -74,6 +74,32 @@ pub fn collect_without_roots(edit heap: ObjectHeap<Value>) {
   heap.collect([])
 }
 
+// A claim about calls has to name one type's `trace`, so this one can't be generic.
+pub fn layout_collection_traces_nothing(edit heap: ObjectHeap<Value>) {
+  claim Value.trace never called
+
+  heap.collect_layout()
+}
+
+// A host that has an object only in a local variable can't lose it to a layout collection, or see
+// any change in it or in a handle.
+pub fn layout_collection_spares_locals<V: Traced>(
+  edit heap: ObjectHeap<V>,
+  object: Object,
+  handle: ShapeHandle,
+) -> Bool {
+  claim result
+
+  names = heap.names(object)
+  prototype = heap.prototype(object)
+  held_names = heap.shape_names(handle)
+  heap.collect_layout()
+  heap.is_live(object)
+    and heap.names(object) == names
+    and heap.prototype(object) == prototype
+    and heap.shape_names(handle) == held_names
+}
+
 pub type Change<V: Traced> =
   | new_object(Object?)
   | new_object_like(Object, List<V>, Object?)
@@ -84,6 +110,7 @@ pub type Change<V: Traced> =
   | remove(Object, Text)
   | report_growth(Int)
   | collect(List<V>)
+  | collect_layout
 
 // An object that's been collected never comes back, however its entry is reused. This is generic,
 // and makes every call that changes a heap, so that their claims are proved for any type of value.
@@ -121,6 +148,7 @@ pub fn collect_then_change<V: Traced>(
       :remove(other, name) => _ = heap.remove(other, name)
       :report_growth(bytes) => heap.report_growth(bytes)
       :collect(later_roots) => heap.collect(later_roots)
+      :collect_layout => heap.collect_layout()
     }
   }
 
