@@ -58,18 +58,19 @@ That prints `["x"] needs 2 shapes`, one of which is the empty shape. demo/main.s
 | `new_object_with(handle, values)`, `has_shape(object, handle)`, `shape_names(handle)` | Makes an object of a held shape, tests for that shape, or lists its properties. |
 | `collect(roots)` | Drops the objects that the roots don't lead to, through values and prototypes, and the layout data that's then unused. |
 | `should_collect()` | Says whether the heap has grown enough for that to be worthwhile. |
+| `collect_layout()` | Drops just the layout data that's unused. It takes no roots, and drops no object. |
 | `report_growth(bytes)`, `tracer.report_owned(bytes)` | Tells the heap that your values have taken more memory, or how much the one being traced owns. |
 | `is_live(object)`, `stats()` | Says whether an object has been kept, or counts what the heap holds. |
 
-Nothing is collected until you call `collect`, so pass it every value that you still hold. An
+No object is collected until you call `collect`, so pass it every value that you still hold. An
 `Object` doesn't keep itself alive, and using one that was collected panics.
 
 `should_collect` can't see inside your values, except to count their references. If they own much
 memory, report it in both of the ways shown above:
 - Call `heap.report_growth(bytes)` when a value takes more. That counts toward the next collection as
-  the heap's own growth does, so dead buffers don't pile up. A collection forgets these reports.
+  the heap's own growth does, so dead buffers don't pile up. `collect` forgets these reports.
 - Call `tracer.report_owned(bytes)` from `trace`. The heap has to grow by at least the sum of those
-  before the next collection is due, so a large array isn't scanned too often. Each collection counts
+  before the next collection is due, so a large array isn't scanned too often. Each `collect` counts
   them afresh.
 
 Reports are optional, change only what `should_collect` says, and aren't part of `layout_bytes`. A
@@ -135,12 +136,53 @@ object keeps its prototype alive with no help from your `trace`, and a prototype
 
 The two reads through a site edit the heap, which remembers the holder for each prototype and name. So
 repeating one, on any objects with one prototype, takes no longer on a long chain, whether or not it
-finds the name. The heap forgets all of those at a collection, and when an object that has served as a
-prototype gains or loses a name or gets another prototype. They count in `layout_bytes` and toward the
-next collection, so ask `should_collect` after these reads too.
+finds the name. The heap forgets all of those at a collection of either kind, and when an object that has
+served as a prototype gains or loses a name or gets another prototype. They count in `layout_bytes` and
+toward the next collection, so ask `should_collect` after these reads too.
 
 `get_inherited_cached` lends you the holder's own value, and not a copy. Stet only allows that as a
 place, so only read it: a write there would change the value for every object that inherits it.
+
+## Collecting without roots
+Deep in a native routine, you may have values in local variables and no way to list them. You can still
+call `collect_layout`, at any time and as often as you like. This *layout collection* treats every object
+that hasn't been collected as live, and never calls your `trace`. It leaves the layout data that `collect`
+would if every object were a root, and gives back the memory for the rest.
+
+```stet
+import you/shapes { ObjectHeap, Traced, Tracer }
+
+type Value = number(Int) | text(Text)
+
+Value is Traced {
+  fn trace(self, edit _tracer: Tracer) {}
+}
+
+fn main() {
+  var heap = ObjectHeap<Value>.new(seed: u64(Random.below(Int.max_value())))
+  var limit = 1_000_000
+  recent = heap.new_object()
+  for n in 0..100_000 {
+    heap.set(recent, "key{n}", :number(n))
+    _ = heap.remove(recent, "key{n - 20}")
+    if heap.stats().layout_bytes > limit {
+      heap.collect_layout()
+      left = heap.stats()
+      limit = 1_000_000 + 2 * left.layout_bytes + 16 * left.objects
+    }
+  }
+
+  heap.collect_layout()
+  Console.print("{heap.stats().names} names are left")
+}
+```
+
+That prints `20 names are left`. You decide when to call it. Let your limit grow with what's left, as
+above: once the layout data that's needed passed a fixed limit, you'd collect at every step.
+
+Dead objects keep their shapes, and values keep their room, until the next `collect`. So a layout
+collection doesn't start the wait for `should_collect` again, or forget any size that you've reported.
+What it frees just stops counting.
 
 ## Speed and memory
 test/benchmark.stet prints these, here from one core of an x86-64 machine. They include the time for
@@ -161,10 +203,10 @@ and then `tmp/benchmark`.
 | 2 million properties added to one object, and read | 830 ns | 264 MB |
 | 2 million live objects, made and traced ten times | 140 ns | 146 MB |
 
-Averaged over a run, with its collections, `get`, `set`, `remove` and the calls through a site take a
-time that doesn't grow with the object's width. So a script can use an object as a cache, a set or a
-queue. That makes garbage without making any object, so ask `should_collect` after `set` and `remove`
-too.
+Averaged over a run, with the collections that `should_collect` asks for, `get`, `set`, `remove` and the
+calls through a site take a time that doesn't grow with the object's width. So a script can use an object
+as a cache, a set or a queue. That makes garbage without making any object, so ask `should_collect` after
+`set` and `remove` too.
 
 When an object of more than 32 properties loses one, the heap puts off working out its new shape until
 the next collection, or sooner if the shape is held or most of the properties go. Meanwhile every call
@@ -176,13 +218,16 @@ Making an object takes no longer on a long chain, and changing one takes no long
 from it. `get_inherited`, `holder`, `is_above` and `set_prototype` may take a step for each object in a
 chain, and `inherited_names` for each of their properties too.
 
-A collection takes time in proportion to the objects, values, references and layout data in the heap.
+`collect` takes time in proportion to the objects, values, references and layout data in the heap.
+`collect_layout` takes it in proportion to the objects, handles and layout data. It only touches the
+values of a wide object whose new shape was put off, and takes a step for each of those. Working out
+such shapes can leave more layout data than there was before, with either call.
 
 ## What's proved, tested and checked
 The claims are in shapes.stet and proved.stet, and rules/ defines their terms. They're proved for any
 type of value, and a program that imports the package doesn't have to prove them again.
 
-**Proved of a collection:**
+**Proved of `collect`:**
 - Every object that stays keeps its prototype, its properties, their values and their order, and every
   handle's shape keeps its properties. Objects share a shape afterward exactly when they did before.
 - The objects that stay are just those that the roots lead to, through prototypes and through values
@@ -193,6 +238,16 @@ type of value, and a program that imports the package doesn't have to prove them
 - Each list is just as long as the longest surviving shape that uses it. It has no spare slots, and
   nothing is left between the lists.
 - A collected object never becomes live again, however its entry is reused.
+
+**Proved of `collect_layout`:**
+- It drops no object and revives none. Every object keeps its prototype, its properties, their values and
+  their order, and every handle's shape keeps its properties. Objects share a shape afterward exactly
+  when they did before.
+- The shapes that stay are just the empty one, those of objects and handles, and their ancestors. A name
+  stays only if one of those shapes has it.
+- Each list is just as long as the longest surviving shape that uses it, with no spare slots.
+- It leaves alone the size at which `should_collect` becomes true.
+- It never calls `trace`. That one is proved for a sample type of value, and not for any type.
 
 **Proved of the other calls:**
 - Making or changing one object changes no other object, and no handle's properties, though they share
@@ -222,6 +277,8 @@ type of value, and a program that imports the package doesn't have to prove them
 
 **Where the proofs stop:**
 - `inherited_names` is only tested.
+- It's only tested that `collect_layout` leaves the same counts and bytes as `collect` with every object
+  as a root.
 - Finding a name by its spelling, and a property by its name, is only tested. So it isn't proved that
   `get`, `remove` or a site finds a property that's there, or that no name is added twice. "The same
   names" above means the same stored names, so two copies of one spelling would count as different.
@@ -249,12 +306,17 @@ type of value, and a program that imports the package doesn't have to prove them
   hold, and between collections it counts what's held for a wide object's changes.
 - Mixes of adding, replacing, reading and removing take a bounded number of steps each, on one object
   of 30,000 properties and on 16 of 5,000.
+- A layout collection gives back all the memory of what it drops, by the runtime's count. It takes a
+  bounded number of steps for each object and piece of layout data, with many values, collected objects
+  or released handles.
 - `stats`, and that `should_collect` waits in proportion to what the last collection visited, and
   counts the sizes that are reported.
 
 The benchmark also checks how much layout data is left after millions of invented names.
 test/large_scripts.stet checks time and peak memory on objects of 100,000 properties and more. It also
 checks time on a chain of a million objects, and layout data after millions of inherited reads.
+test/layout_only.stet passes two million names through one object with only layout collections, which
+takes about a second and 4 MB.
 
 **Checked at run time,** with a panic: using a collected object, using an object or a handle from a
 heap with another seed, giving `new_object_with` the wrong number of values, reporting a negative size,

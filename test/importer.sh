@@ -31,3 +31,4 @@ try_example 1 '["x"] needs 2 shapes'
 try_example 2 "woof
 yip
 an object can't inherit from itself"
+try_example 3 '20 names are left'
