@@ -1,7 +1,9 @@
 # Notes
 
 ## Open questions about the spec
-None.
+- Does a layout collection's time "in proportion to the objects" allow for an object's width? To leave
+  the counts that a full collection would, it has to give each wide object that has lost a property its
+  real shape, and move its values to match. Rule 19 takes the answer to be yes, for just those objects.
 
 ## Rules that must always hold
 A collection is a full one (`collect`) or a layout one (`collect_layout`), unless a rule says which.
