@@ -227,6 +227,11 @@ such shapes can leave more layout data than there was before, with either call.
 The claims are in shapes.stet and proved.stet, and rules/ defines their terms. They're proved for any
 type of value, and a program that imports the package doesn't have to prove them again.
 
+One gap runs through them: **finding a name is only tested.** That means finding a name by its spelling,
+and finding an object's own property by its name. So it isn't proved that `get`, `remove` or a site finds
+a property that's there, or that `set` never adds a second property with the same name. And where two
+objects are said to have the same names, it's only tested that names spelled alike count as the same.
+
 **Proved of `collect`:**
 - Every object that stays keeps its prototype, its properties, their values and their order, and every
   handle's shape keeps its properties. Objects share a shape afterward exactly when they did before.
@@ -246,8 +251,8 @@ type of value, and a program that imports the package doesn't have to prove them
 - The shapes that stay are just the empty one, those of objects and handles, and their ancestors. A name
   stays only if one of those shapes has it.
 - Each list is just as long as the longest surviving shape that uses it, with no spare slots.
-- It leaves alone the size at which `should_collect` becomes true.
-- It never calls `trace`. That one is proved for a sample type of value, and not for any type.
+- It doesn't change the size that the heap must reach for `should_collect` to be true.
+- It never calls `trace`. That's proved for just one type of value, the one in proved.stet.
 
 **Proved of the other calls:**
 - Making or changing one object changes no other object, and no handle's properties, though they share
@@ -257,9 +262,11 @@ type of value, and a program that imports the package doesn't have to prove them
   `shape_names` does the same for a handle.
 - `same_shape` and `has_shape` are true just when the names are the same and in the same order,
   whatever has been removed.
-- `set` stores the value under its name, in that name's place or a new last one, and leaves the
-  object's other properties alone. `remove` takes out just the property whose value it returns, and
-  the rest keep their order. `get` never returns another property's value.
+- `set` either replaces the value of a property with that name or adds a new last property, and leaves
+  the others alone.
+- `remove` either takes out a property with that name and returns its value, or changes nothing and
+  returns none. The other properties keep their values and their order.
+- `get` never returns another property's value.
 - What's said here of `get` and `set` holds through a site too, whichever heaps it has been used with.
 
 **Proved of prototypes:**
@@ -267,25 +274,22 @@ type of value, and a program that imports the package doesn't have to prove them
   `is_above` is true just when following prototypes leads from the lower object to the upper.
 - A new object has the prototype that it was given. Only `set_prototype` changes that, and it changes
   no property and no other object. A live object's prototype is live, whatever your `trace` does.
-- No change to the heap makes an answer that it remembers wrong, and a collection forgets them all. An
-  inherited read through a site changes no object and no handle's properties.
 - An inherited read, by name or through any site, gives the current value from the nearest object that
-  has the name, or nothing if none has it, and `holder` and `holder_cached` give that object. That's on
-  the condition that searching one object finds its own properties, and that no name is added twice.
-  Those are only tested. Through a site, they also have to have held at each such read since the last
-  collection.
+  has the name, or nothing if none has it. `holder` and `holder_cached` give that object. All of this
+  assumes that every name is found and none is added twice, which is only tested.
+- The heap remembers holders for reads through a site. No change to an object makes a remembered holder
+  wrong, and a collection forgets them all.
+- An inherited read through a site changes no object and no handle's properties. That doesn't cover a
+  write of yours to the value that `get_inherited_cached` lends, and nothing stops you from making one.
 
 **Where the proofs stop:**
 - `inherited_names` is only tested.
 - It's only tested that `collect_layout` leaves the same counts and bytes as `collect` with every object
   as a root.
-- Finding a name by its spelling, and a property by its name, is only tested. So it isn't proved that
-  `get`, `remove` or a site finds a property that's there, or that no name is added twice. "The same
-  names" above means the same stored names, so two copies of one spelling would count as different.
-- The claims are about calls that return. It's proved that a collection never finds a shape, name or
-  value that it needs to be gone. It isn't proved that a call ends, or that it never panics otherwise.
-- The claims are about the tables' sizes. The memory that's really held, the time that calls take and
-  what `should_collect` says are only tested.
+- The claims are about calls that return. It isn't proved that a call ends, or that it never panics. One
+  kind of panic is ruled out: a collection never looks for a shape, name or value that's missing.
+- The claims say what the heap's tables hold. The numbers that `stats` reports, the memory that's really
+  held, the time that calls take and what `should_collect` says are only tested.
 
 **Tested,** against a plain model on generated scripts, and on examples:
 - Each property is found by its name, and no other is, in objects of up to 300 properties.
