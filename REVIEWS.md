@@ -75,3 +75,65 @@ README.md or NOTES.md allows each of these, or doesn't rule it out. Each was tri
    the second heap's, with no panic.
 9. **A dropped handle holds its shape for good,** and the compiler doesn't object. 100,000 of them left
    10 MB of layout data in a heap with no objects.
+
+## 2027-01-09, of 32a9f6b (a second look at the same code)
+One more bug was found. It's about time, and shows only in a program that's built as JavaScript. No wrong
+answer, lost data or unexpected panic was seen. The code hasn't changed, so bug 1 and gaps 1 to 9 are still
+open, and the numbers here go on from theirs. What README.md calls proved wasn't checked again.
+
+### What was tried
+The package's own tests pass with `--js` (92) and `--wasm` (86), which leave out those of time and memory.
+The benchmark is within about 20% of README.md's times. The rest was from projects that imported the package.
+- The same program built natively, as Wasm and as JavaScript.
+- Other types of value: ones that hold an optional, a float, a handle or another heap, and ones with a
+  cleanup. Each cleanup ran once, when its value was replaced, removed or collected, or the heap was dropped.
+- Arguments borrowed from the heap itself: a list of roots, and a value that's read and set in one call.
+- 200 random mixes of changes and inherited reads with `should_collect`, each on five heaps, from 20,000
+  objects of 32 properties to two of 300,000. Natively, none took over 0.7 µs a step, so rule 11 held.
+- 4.6 GB of names in one heap, through both collections.
+- Over two billion objects, each collected before the next was made, which is enough to use up an entry's
+  generations. The first object never became live again.
+
+### Bug 2: built as JavaScript, adding names and reading them takes quadratic time
+**Input.** One object gains 300,000 names, and each is read after it's set. Run this with
+`stet run --js --release`, where a `Value` is a number or an object, as in demo/main.stet:
+
+```
+var heap = ObjectHeap<Value>.new(seed: 77)
+index = heap.new_object()
+for n in 0..300_000 {
+  heap.set(index, "key{n}", :number(n))
+  if heap.get(index, "key{n}") is none { panic("lost") }
+  if heap.should_collect() { heap.collect([:object(index)]) }
+}
+```
+
+**The right answer.** It should end in a few seconds, since without the `get` it takes 2.3 s as JavaScript.
+Rule 11 in NOTES.md, and README.md, say that the time for `get` and `set` doesn't grow with the object's
+width. Neither limits that to native programs, and a page or a JavaScript library can import the package.
+
+**What it did.** It took 129 s. 20,000 names take 0.3 s, and 80,000 take 9 s. The whole 300,000 take 0.11 s
+natively, and 0.14 s as Wasm. It needs no `get`: giving each name a new object with one property, "id", as
+an index of records would, took 158 s, against 0.13 s natively.
+
+### More known gaps, for the owner to decide
+README.md or NOTES.md allows each of these, or doesn't rule it out. Each was tried natively.
+
+10. **A handle that's kept in a value is lost when its object is collected.** That's where an engine would
+    keep one, as in a function that has an object literal. `collect` drops the value, and doesn't give the
+    host the handle to release. A million such functions, each with its own name, left 98 MB of layout data
+    after `collect([])`. This is gap 9, but the host never drops a handle itself.
+11. **A shared value that's reported as in README.md's example puts off collections.** One 1 MB `Frozen`
+    text was in 10,000 properties, and `trace` gave its size to `report_owned`. Ten million dead objects
+    then never made `should_collect` true, and the process reached 1.8 GB. With the text in one property it
+    ended at 4 MB. README.md doesn't say what to report for shared memory.
+12. **A collection takes memory for each reference, even to one object again.** One `Frozen` list of 10,000
+    objects was in 10,000 properties. `collect` took the process from 3 MB to a peak of 805 MB.
+13. **Finding an object's oldest name takes a step for each property,** since only `names` gives it.
+    README.md offers an object as a cache or a queue, but that's only quick if the script knows which name to
+    remove. Evicting `names(cache)[0]` 10,000 times from a cache of 100,000 took 12 s.
+14. **`hold_shape` after a removal takes memory by the object's width,** where README.md warns only of its
+    time, and doesn't say to ask `should_collect` after it. An object of 100,000 properties lost its first
+    100, and its shape was held and released after each. That made 524 MB of layout data.
+15. **Building a chain with `set_prototype` takes quadratic time if each link already has an heir.** A chain
+    of 100,000 took 8 s, against 2 ms with no heirs.
