@@ -1,9 +1,7 @@
 # Notes
 
 ## Open questions about the spec
-- Does a layout collection's time "in proportion to the objects" allow for an object's width? To leave
-  the counts that a full collection would, it has to give each wide object that has lost a property its
-  real shape, and move its values to match. Rule 19 takes the answer to be yes, for just those objects.
+None.
 
 ## Rules that must always hold
 A collection is a full one (`collect`) or a layout one (`collect_layout`), unless a rule says which.
@@ -44,9 +42,9 @@ A collection is a full one (`collect`) or a layout one (`collect_layout`), unles
     hasn't been collected as live, so it drops none, and it changes no handle's properties.
 18. Straight after a layout collection, the counts and the bytes of layout data are what a full one would
     leave with every object as a root. The memory that it frees is really given back.
-19. A layout collection's time is in proportion to the objects and the layout data in the heap. Handles
-    count as layout data here, and a wide object that has lost a property since the last collection
-    counts by its width, since its values have to move to the slots of its new shape.
+19. A layout collection's time is in proportion to the objects and the layout data in the heap. It may
+    also take a step for each handle, and for each property of a wide object that has lost one since
+    the last collection.
 
 ## Other rules
 - The empty shape always survives, since every new object starts with it. So an empty heap still has
