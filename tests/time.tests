@@ -17,8 +17,11 @@ type Move =
 
 type Moves = List<Move> where 1 <= it.size <= 6
 
-// The moves are repeated, and each is made on all the objects in turn.
-data Script { moves: Moves, is_cached: Bool, is_shape_shared: Bool }
+type Collection = full | layout
+
+// The moves are repeated, and each is made on all the objects in turn. The host does just one kind
+// of collection, and decides when as README.md says.
+data Script { moves: Moves, is_cached: Bool, is_shape_shared: Bool, collection: Collection }
 
 // An object, and the numbers in its properties' names, oldest first or nearly so.
 type Table { object: Object, keys: Deque<Int> }
@@ -28,11 +31,14 @@ type Host {
   tables: List<Table> = [],
   roots: List<Value> = [],
   is_cached: Bool,
+  collection: Collection,
+  limit: Int,
   rng: random.Rng = random.new(1),
 }
 
 fn Host.new(script: Script, objects: Int, width: Int) -> Host {
-  var host = Host { heap: ObjectHeap<Value>.new(1), is_cached: script.is_cached }
+  Script { is_cached, collection, .. } = script
+  var host = Host { heap: ObjectHeap<Value>.new(1), is_cached, collection, limit: 1_000_000 }
   var sites = List.filled_by(width, key => Site("{key}"))
   for n in 0..objects {
     object = host.heap.new_object()
@@ -47,12 +53,26 @@ fn Host.new(script: Script, objects: Int, width: Int) -> Host {
     host.roots.push(:object(object))
   }
 
-  host.heap.collect(host.roots)
+  host.collect()
   host
 }
 
+fn Host.collect(edit self) {
+  match @collection {
+    :full => @heap.collect(@roots)
+    :layout => @heap.collect_layout()
+  }
+
+  @limit = 1_000_000 + 2 * @heap.stats().layout_bytes + 16 * @heap.stats().objects
+}
+
 fn Host.follow_advice(edit self) {
-  if @heap.should_collect() { @heap.collect(@roots) }
+  is_due = match @collection {
+    :full => @heap.should_collect()
+    :layout => @heap.stats().layout_bytes > @limit
+  }
+
+  if is_due { @collect() }
 }
 
 fn Host.set(edit self, object: Object, key: Int) {
@@ -120,7 +140,7 @@ const move_count = 20_000
 
 // Many objects of one shape take little layout data, so what's done for each can outweigh it.
 fn expect_quick(script: Script) {
-  (objects, width) = each((1, 30_000), (16, 5000))
+  (objects, width) = each((1, 30_000), (16, 5000), (100, 2000))
   var host = Host.new(script, objects, width)
   start = steps_so_far()
   for n in 0..move_count {
@@ -136,12 +156,36 @@ test "no move is slow on wide objects" {
     moves: [each(Move.all)],
     is_cached: false,
     is_shape_shared: each(false, true),
+    collection: each(Collection.all),
   })
 }
 
 test "no mix of moves is slow on wide objects" (script: Script) {
   set_time_limit(120s)
   expect_quick(script)
+}
+
+// The objects are narrow, so each name makes new shapes and brings the next collection nearer.
+test "no number of handles makes a move slow" {
+  set_time_limit(120s)
+  var host = Host.new(
+    Script {
+      moves: [:add, :remove_oldest],
+      is_cached: false,
+      is_shape_shared: true,
+      collection: each(Collection.all),
+    },
+    1,
+    20,
+  )
+
+  for _ in 0..each(0, 1_000_000) { _handle = host.heap.hold_shape(host.tables[0].object) }
+  start = steps_so_far()
+  for n in 0..move_count {
+    host.make_move(if n % 2 == 0 { :add } else { :remove_oldest }, 0, 20 + n)
+  }
+
+  expect steps_so_far() - start <= max_steps_per_move * move_count
 }
 
 test "an object that has become narrow is quick to list and compare, even before a collection" {
