@@ -23,10 +23,11 @@ A collection is a full one (`collect`) or a layout one (`collect_layout`), unles
 8. Reporting sizes never changes which objects or shapes a collection keeps.
 9. Whatever has been removed from an object, it has exactly its remaining properties and values, in
    order, and the same shape as any object with those names in that order.
-10. However many names pass through one object, a host that follows `should_collect` holds memory in
-    proportion to what's still in use.
-11. Averaged over a run, with the collections that `should_collect` asks for, `get`, `set`, `remove` and
-    the calls through a site take a time that doesn't grow with the object's width.
+10. However many names pass through one object, a host that follows `should_collect` or
+    `should_collect_layout` holds memory in proportion to what its collections have to keep.
+11. Averaged over a run, with the collections that `should_collect` or `should_collect_layout` asks for,
+    `get`, `set`, `remove` and the calls through a site take a time that doesn't grow with the object's
+    width or the number of handles.
 12. An inherited read gives the current value from the nearest object that has the name, whatever has
     changed and wherever its site has been used.
 13. No chain of prototypes ever loops. A change that would make one fails, and changes nothing.

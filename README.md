@@ -59,6 +59,7 @@ That prints `["x"] needs 2 shapes`, one of which is the empty shape. demo/main.s
 | `collect(roots)` | Drops the objects that the roots don't lead to, through values and prototypes, and the layout data that's then unused. |
 | `should_collect()` | Says whether the heap has grown enough for that to be worthwhile. |
 | `collect_layout()` | Drops just the layout data that's unused. It takes no roots, and drops no object. |
+| `should_collect_layout()` | Says whether the layout data has grown enough for that to be worthwhile. |
 | `report_growth(bytes)`, `tracer.report_owned(bytes)` | Tells the heap that your values have taken more memory, or how much the one being traced owns. |
 | `is_live(object)`, `stats()` | Says whether an object has been kept, or counts what the heap holds. |
 
@@ -160,16 +161,11 @@ Value is Traced {
 
 fn main() {
   var heap = ObjectHeap<Value>.new(seed: u64(Random.below(Int.max_value())))
-  var limit = 1_000_000
   recent = heap.new_object()
   for n in 0..100_000 {
     heap.set(recent, "key{n}", :number(n))
     _ = heap.remove(recent, "key{n - 20}")
-    if heap.stats().layout_bytes > limit {
-      heap.collect_layout()
-      left = heap.stats()
-      limit = 1_000_000 + 2 * left.layout_bytes + 16 * left.objects
-    }
+    if heap.should_collect_layout() { heap.collect_layout() }
   }
 
   heap.collect_layout()
@@ -177,8 +173,10 @@ fn main() {
 }
 ```
 
-That prints `20 names are left`. You decide when to call it. Let your limit grow with what's left, as
-above: once the layout data that's needed passed a fixed limit, you'd collect at every step.
+That prints `20 names are left`. Let `should_collect_layout` decide when, as above, since a limit of your
+own can have you collecting at every step. It's true once the layout data has grown, since the last
+collection of either kind, by as much as a layout collection has to keep, and by at least a megabyte.
+That counts objects, values, handles and layout data, but no size that you report.
 
 Dead objects keep their shapes, and values keep their room, until the next `collect`. So a layout
 collection doesn't start the wait for `should_collect` again, or forget any size that you've reported.
@@ -203,10 +201,10 @@ and then `tmp/benchmark`.
 | 2 million properties added to one object, and read | 830 ns | 264 MB |
 | 2 million live objects, made and traced ten times | 140 ns | 146 MB |
 
-Averaged over a run, with the collections that `should_collect` asks for, `get`, `set`, `remove` and the
-calls through a site take a time that doesn't grow with the object's width. So a script can use an object
-as a cache, a set or a queue. That makes garbage without making any object, so ask `should_collect` after
-`set` and `remove` too.
+Averaged over a run, with the collections that `should_collect` or `should_collect_layout` asks for, `get`,
+`set`, `remove` and the calls through a site take a time that doesn't grow with the object's width or the
+number of handles. So a script can use an object as a cache, a set or a queue. That makes garbage without
+making any object, so ask whether to collect after `set` and `remove` too.
 
 When an object of more than 32 properties loses one, the heap puts off working out its new shape until
 the next collection, or sooner if the shape is held or most of the properties go. Meanwhile every call
@@ -289,7 +287,7 @@ objects are said to have the same names, it's only tested that names spelled ali
 - The claims are about calls that return. It isn't proved that a call ends, or that it never panics. One
   kind of panic is ruled out: a collection never looks for a shape, name or value that's missing.
 - The claims say what the heap's tables hold. The numbers that `stats` reports, the memory that's really
-  held, the time that calls take and what `should_collect` says are only tested.
+  held, the time that calls take and when either kind of collection is due are only tested.
 
 **Tested,** against a plain model on generated scripts, and on examples:
 - Each property is found by its name, and no other is, in objects of up to 300 properties.
@@ -308,19 +306,20 @@ objects are said to have the same names, it's only tested that names spelled ali
 - By the runtime's count, a collection leaves the same memory as if there had been no dead shapes,
   names or handles, or removed properties. `layout_bytes` is then within 1 KB of what a thousand shapes
   hold, and between collections it counts what's held for a wide object's changes.
-- Mixes of adding, replacing, reading and removing take a bounded number of steps each, on one object
-  of 30,000 properties and on 16 of 5,000.
+- Mixes of adding, replacing, reading and removing take a bounded number of steps each, with either kind
+  of collection, on one object of 30,000 properties, on 16 of 5,000 and on 100 of 2,000. Adding and
+  removing do so beside a million handles too.
 - A layout collection gives back all the memory of what it drops, by the runtime's count. It takes a
   bounded number of steps for each object and piece of layout data, with many values, collected objects
   or released handles.
 - `stats`, and that `should_collect` waits in proportion to what the last collection visited, and
-  counts the sizes that are reported.
+  counts the sizes that are reported. `should_collect_layout` waits in proportion to what has to be kept.
 
 The benchmark also checks how much layout data is left after millions of invented names.
 test/large_scripts.stet checks time and peak memory on objects of 100,000 properties and more. It also
 checks time on a chain of a million objects, and layout data after millions of inherited reads.
 test/layout_only.stet passes two million names through one object with only layout collections, which
-takes about a second and 4 MB.
+takes about a second and 4 MB. It also times them on wide objects, and beside a million handles.
 
 **Checked at run time,** with a panic: using a collected object, using an object or a handle from a
 heap with another seed, giving `new_object_with` the wrong number of values, reporting a negative size,

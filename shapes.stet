@@ -34,6 +34,9 @@ pub trait Traced = objects.Traced
 // A heap that has grown by less than this isn't worth collecting.
 const min_growth_bytes = 1 << 20
 
+// Roughly the memory for a handle's entry in a map, and for its buckets.
+const handle_bytes = 32
+
 // V is the host's own type of value.
 pub unique type ObjectHeap<V: Traced> {
   objects: Objects<V>,
@@ -45,6 +48,8 @@ pub unique type ObjectHeap<V: Traced> {
   next_handle: Int,
   // A collection is due when the heap's own data reaches this size. Reported growth lowers it.
   collect_at_bytes: i128 = min_growth_bytes,
+  // The layout data that the last collection left, of either kind.
+  kept_layout_bytes: Int = 0,
 }
   claim @tree.is_valid() and @objects.is_valid()
   // Each live object's shape is in the tree, and the object has one value for each property.
@@ -679,6 +684,7 @@ pub fn ObjectHeap.collect_layout(edit self) {
   new_ids = @tree.collect(needed)
   @objects.renumber_shapes(new_ids)
   renumber_held(edit @held, new_ids)
+  @kept_layout_bytes = @layout_bytes()
 }
 
 fn mark_held(held: Map<Int, ShapeId>, edit needed: [Bool]) {
@@ -721,6 +727,17 @@ pub fn ObjectHeap.report_growth(edit self, bytes: Int) {
 // Layout data counts, since a script can invent names without making any object. Memory that the
 // host's values own counts if it's given to `report_growth` and `Tracer.report_owned`.
 pub fn ObjectHeap.should_collect(self) -> Bool { @bytes() >= @collect_at_bytes }
+
+// Says whether the layout data has grown, since the last collection of either kind, by about as
+// much as a layout collection has to keep, and by at least a megabyte. So a host that calls
+// `collect_layout` whenever this is true spends a bounded share of its time on it.
+pub fn ObjectHeap.should_collect_layout(self) -> Bool {
+  // Every value counts, and not just those that a collection would move. It trims the lists, so
+  // each wide object may copy one to gain its next name, and that mustn't make another collection
+  // due.
+  kept = @kept_layout_bytes + @objects.bytes() + handle_bytes * @held.size
+  @layout_bytes() - @kept_layout_bytes >= max(kept, min_growth_bytes)
+}
 
 fn ObjectHeap.bytes(self) -> Int { @objects.bytes() + @layout_bytes() }
 

@@ -47,7 +47,7 @@ fn pass_names() -> Int {
 }
 
 // A host that decides when to do a layout collection as README.md says.
-type Host { heap: ObjectHeap<Value>, limit: Int = 1_000_000, peak_layout_bytes: Int = 0 }
+type Host { heap: ObjectHeap<Value>, peak_layout_bytes: Int = 0 }
 
 fn Host.new() -> Host {
   Host { heap: ObjectHeap<Value>.new(u64(Random.below(Int.max_value()))) }
@@ -55,11 +55,7 @@ fn Host.new() -> Host {
 
 fn Host.follow_advice(edit self) {
   @peak_layout_bytes = max(@peak_layout_bytes, @heap.stats().layout_bytes)
-  if @heap.stats().layout_bytes > @limit {
-    @heap.collect_layout()
-    left = @heap.stats()
-    @limit = 1_000_000 + 2 * left.layout_bytes + 16 * left.objects
-  }
+  if @heap.should_collect_layout() { @heap.collect_layout() }
 }
 
 fn Host.set(edit self, object: Object, name: Str) {

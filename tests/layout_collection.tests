@@ -114,3 +114,50 @@ test "what a layout collection frees no longer makes a full one due" {
   heap.collect_layout()
   expect not heap.should_collect()
 }
+
+// Returns how much the layout data has to grow before a layout collection is due.
+fn growth_until_due(edit heap: ObjectHeap<Value>) -> Int {
+  object = heap.new_object()
+  start = heap.stats().layout_bytes
+  var count = 0
+  while not heap.should_collect_layout() {
+    name = "{count}".pad_start(1000)
+    heap.set(object, name, :number(0))
+    _ = heap.remove(object, name)
+    count += 1
+  }
+
+  heap.stats().layout_bytes - start
+}
+
+type Kept = objects | values | handles | names
+
+test "the wait for a layout collection is in proportion to what it has to keep" {
+  var heap = ObjectHeap<Value>.new(1)
+  count = each(0, 100_000, 300_000)
+  object = object_with(edit heap, List.filled_by(10, n => "{n}").map(name => name[..]))
+  handle = heap.hold_shape(object)
+  match each(Kept.all) {
+    :objects => for _ in 0..count { _ = heap.new_object() }
+    :values => for _ in 0..count / 10 {
+      _ = heap.new_object_with(handle, List.filled(10, Value.number(0)))
+    }
+    :handles => for _ in 0..count { _handle = heap.hold_shape(object) }
+    :names => heap.set(object, "n".repeat(20 * count), :number(0))
+  }
+
+  heap.collect_layout()
+  expect max(1 << 20, 16 * count) <= growth_until_due(edit heap) <= max(1_100_000, 40 * count)
+}
+
+test "neither reports nor what's no longer kept put off a layout collection" {
+  var heap = ObjectHeap<Value>.new(1)
+  for _ in 0..100_000 { _ = heap.new_object() }
+  object = object_with(edit heap, ["n".repeat(2_000_000)])
+  handles = List.filled_by(100_000, _ => heap.hold_shape(heap.new_object()))
+  heap.collect_layout()
+  heap.collect([:buffer(50_000_000)])
+  for handle in take handles { heap.release(handle) }
+  heap.report_growth(50_000_000)
+  expect not heap.is_live(object) and 1 << 20 <= growth_until_due(edit heap) <= 1_100_000
+}

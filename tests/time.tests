@@ -32,13 +32,12 @@ type Host {
   roots: List<Value> = [],
   is_cached: Bool,
   collection: Collection,
-  limit: Int,
   rng: random.Rng = random.new(1),
 }
 
 fn Host.new(script: Script, objects: Int, width: Int) -> Host {
   Script { is_cached, collection, .. } = script
-  var host = Host { heap: ObjectHeap<Value>.new(1), is_cached, collection, limit: 1_000_000 }
+  var host = Host { heap: ObjectHeap<Value>.new(1), is_cached, collection }
   var sites = List.filled_by(width, key => Site("{key}"))
   for n in 0..objects {
     object = host.heap.new_object()
@@ -62,14 +61,12 @@ fn Host.collect(edit self) {
     :full => @heap.collect(@roots)
     :layout => @heap.collect_layout()
   }
-
-  @limit = 1_000_000 + 2 * @heap.stats().layout_bytes + 16 * @heap.stats().objects
 }
 
 fn Host.follow_advice(edit self) {
   is_due = match @collection {
     :full => @heap.should_collect()
-    :layout => @heap.stats().layout_bytes > @limit
+    :layout => @heap.should_collect_layout()
   }
 
   if is_due { @collect() }
