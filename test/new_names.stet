@@ -75,7 +75,85 @@ fn list_odd_names() {
   }
 }
 
+type Call =
+  | get
+  | get_cached
+  | replace
+  | replace_cached
+  | remove
+  | names
+  | get_inherited
+  | get_inherited_cached
+  | inherited_names
+  | hold_shape
+  | new_object_with
+
+// The heir is narrow, and inherits "id" from an object other than the root.
+fn Host.make_call(edit self, call: Call, heir: Object, name: Str) {
+  var site = Site(name), id = Site("id")
+  match call {
+    :get => expect_that(@heap.get(@root, name) is not none, "a value")
+    :get_cached => expect_that(@heap.get_cached(@root, edit site) is not none, "a value")
+    :replace => @heap.set(@root, name, :number(1))
+    :replace_cached => @heap.set_cached(@root, edit site, :number(1))
+    :remove => expect_that(@heap.remove(@root, name) is not none, "a value")
+    :names => expect_that(@heap.names(heir) == ["own"], "one name")
+    :get_inherited => expect_that(@heap.get_inherited(heir, "id") is not none, "a value")
+    :get_inherited_cached => {
+      expect_that(@heap.get_inherited_cached(heir, edit id) is not none, "a value")
+      expect_that(@heap.get_inherited_cached(heir, edit site) is none, "no value")
+    }
+    :inherited_names => expect_that(@heap.inherited_names(heir) == ["own", "id"], "two names")
+    :hold_shape => @heap.release(@heap.hold_shape(heir))
+    :new_object_with => {
+      handle = @heap.hold_shape(heir)
+      expect_that(@heap.has_shape(@heap.new_object_with(handle, [:number(1)]), handle), "its shape")
+    }
+  }
+}
+
+// Gives a heap this many names and handles. Then returns, for each kind of call, the time that it
+// takes to add a batch of names and make that call after each.
+fn time_calls(size: Int) -> List<Duration> {
+  var host = Host.new()
+  class = host.heap.new_object()
+  heir = host.heap.new_object(prototype: class)
+  host.heap.set(class, "id", :number(0))
+  host.heap.set(heir, "own", :number(0))
+  for n in 0..size {
+    host.heap.set(host.root, "key{n}", :object(heir))
+    _handle = host.heap.hold_shape(heir)
+  }
+
+  // The best of several batches leaves out a rare collection, and other work on the machine.
+  var best = List.filled(Call.all.size, 1h)
+  for batch in 0..5 {
+    for at, call in Call.all {
+      start = Clock.monotonic()
+      for n in 0..500 {
+        name = "{batch} {at} {n}"
+        host.heap.set(host.root, name, :number(0))
+        host.make_call(call, heir, name)
+        host.follow_advice()
+      }
+
+      best[at] = min(best[at], Clock.monotonic() - start)
+    }
+  }
+
+  best
+}
+
+fn compare_calls() {
+  small = time_calls(1)
+  large = time_calls(200_000)
+  slow = Call.all.filter(call => large[Int(call)] > small[Int(call)] * 8)
+  if not slow.is_empty() { Console.print("these are slow in a large heap: {slow}") }
+  expect_that(slow.is_empty(), "no call to take much longer in a large heap")
+}
+
 fn main() {
   list_odd_names()
+  compare_calls()
   for item in Item.all { build_index(item) }
 }
