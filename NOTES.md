@@ -46,6 +46,7 @@ A collection is a full one (`collect`) or a layout one (`collect_layout`), unles
 19. A layout collection's time is in proportion to the objects and the layout data in the heap. It may
     also take a step for each handle, and for each property of a wide object that has lost one since
     the last collection.
+20. The rules about time hold in a program that's built as JavaScript too.
 
 ## Other rules
 - The empty shape always survives, since every new object starts with it. So an empty heap still has

@@ -206,6 +206,9 @@ Averaged over a run, with the collections that `should_collect` or `should_colle
 number of handles. So a script can use an object as a cache, a set or a queue. That makes garbage without
 making any object, so ask whether to collect after `set` and `remove` too.
 
+This section's promises hold in a program that's built as JavaScript too, though each call is slower
+there. Adding 300,000 names to one object, and reading each, takes about three seconds.
+
 When an object of more than 32 properties loses one, the heap puts off working out its new shape until
 the next collection, or sooner if the shape is held or most of the properties go. Meanwhile every call
 answers as if it had that shape, but `same_shape`, `has_shape` and `hold_shape` can take time in
@@ -320,6 +323,8 @@ test/large_scripts.stet checks time and peak memory on objects of 100,000 proper
 checks time on a chain of a million objects, and layout data after millions of inherited reads.
 test/layout_only.stet passes two million names through one object with only layout collections, which
 takes about a second and 4 MB. It also times them on wide objects, and beside a million handles.
+test/javascript.sh runs test/new_names.stet as JavaScript, which times calls in a heap that keeps gaining
+names.
 
 **Checked at run time,** with a panic: using a collected object, using an object or a handle from a
 heap with another seed, giving `new_object_with` the wrong number of values, reporting a negative size,

@@ -5,10 +5,12 @@ import ./id_table { IdTable }
 
 pub type NameId = distinct u32
 
-// Where a name is in the shared text.
+// Where a name is in the shared bytes.
 type Spelling { start: Size, size: u32, hash: u32 }
 
-pub type Names { key: [u8; 16], text: Text, spellings: List<Spelling>, ids: IdTable }
+// The names aren't kept in a Text, since JavaScript copies a whole string to read one that has
+// grown.
+pub type Names { key: [u8; 16], text: List<u8>, spellings: List<Spelling>, ids: IdTable }
   claim every spelling in @spellings { spelling.start + spelling.size <= @text.size }
 
 // Scripts choose the names, so they're hashed with a key that the seed keeps unpredictable.
@@ -18,7 +20,7 @@ pub fn Names.new(seed: u64) -> Names {
   var key = [u8(0); 16], state = seed
   key.store_le64(0, splitmix.next(edit state))
   key.store_le64(8, splitmix.next(edit state))
-  Names { key, text: "", spellings: [], ids: IdTable.new() }
+  Names { key, text: [], spellings: [], ids: IdTable.new() }
 }
 
 pub fn Names.count(self) -> Size { @spellings.size }
@@ -28,6 +30,10 @@ pub fn Names.bytes(self) -> Int { @text.size + 16 * @spellings.size + @ids.bytes
 pub fn Names.spelling(self, id: NameId) -> Str {
   claim Int(id) < @count() and result == @spelled(Int(id))
 
+  @encoded(id).utf8() else panic("each name was added as text")
+}
+
+fn Names.encoded(self, id: NameId) -> [u8] {
   spelling = @spellings[Int(id)]
   @text[spelling.start..spelling.start + spelling.size]
 }
@@ -35,7 +41,7 @@ pub fn Names.spelling(self, id: NameId) -> Str {
 // Says whether a name has this id, which may be out of date or from another table.
 pub inline fn Names.is_id_of(self, id: NameId, name: Str) -> Bool {
   @spellings.get(Int(id)) is some(spelling)
-    and @text.bytes[spelling.start..spelling.start + spelling.size] == name.bytes
+    and @text[spelling.start..spelling.start + spelling.size] == name.bytes
 }
 
 pub fn Names.find(self, name: Str) -> NameId? {
@@ -59,7 +65,7 @@ pub fn Names.add_from(edit self, other: Names, id: NameId) -> NameId {
   claim @spelled(Int(result)) == other.spelled(Int(id))
   claim @keeps_all_of(old self)
 
-  @add(other.spelling(id), other.spellings[Int(id)].hash)
+  @add(other.encoded(id), other.spellings[Int(id)].hash)
 }
 
 pub fn Names.shrink_to_fit(edit self) {
@@ -72,16 +78,16 @@ pub fn Names.shrink_to_fit(edit self) {
 fn Names.hash(self, name: Str) -> u32 { u32.wrap(siphash.siphash13(@key, 0, name)) }
 
 fn Names.find_hashed(self, name: Str, hash: u32) -> NameId? {
-  NameId(try @ids.find(hash, id => @spelling(NameId(id)) == name))
+  NameId(try @ids.find(hash, id => @encoded(NameId(id)) == name.bytes))
 }
 
-fn Names.add(edit self, name: Str, hash: u32) -> NameId {
+fn Names.add(edit self, name: [u8], hash: u32) -> NameId {
   claim Int(result) == (old self).count() and @count() == Int(result) + 1
   claim @spelled(Int(result)) == name and @keeps_all_of(old self)
 
   id = u32(@spellings.size)
   @spellings.push(Spelling { start: @text.size, size: u32(name.size), hash })
-  @text.add(name)
+  @text.extend(name)
   @ids.add(hash, id)
   NameId(id)
 }
@@ -91,7 +97,7 @@ fn Names.add(edit self, name: Str, hash: u32) -> NameId {
 // A name's bytes, or none of them if there's no such name.
 pub spec fn Names.spelled(self, id: Int) -> [u8] {
   spelling = @spellings.get(id) else return []
-  @text.bytes[spelling.start..spelling.start + spelling.size]
+  @text[spelling.start..spelling.start + spelling.size]
 }
 
 // Each name that there was before still has its id.
