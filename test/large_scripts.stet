@@ -180,6 +180,24 @@ fn invent_inherited_names() {
   expect_that(host.heap.stats() == first)
 }
 
+// Each function has an object literal with a name of its own, and is dead at once.
+fn make_dead_functions() {
+  var heap = ObjectHeap<Value>.new(u64(Random.below(Int.max_value())))
+  for n in 0..1_000_000 {
+    sample = heap.new_object()
+    heap.set(sample, "key{n}", :number(n))
+    _function = heap.new_object()
+    _handle = heap.hold_shape(sample)
+    expect_that(heap.stats().layout_bytes < 20_000_000)
+    if heap.should_collect() { heap.collect([]) }
+  }
+
+  for _ in 0..2 { heap.collect([]) }
+  expect_that(
+    heap.stats() is Stats { objects: 0, shapes: 1, lists: 1, list_entries: 0, names: 0, .. }
+  )
+}
+
 fn in_time(title: Str, script: fn()) {
   start = Clock.monotonic()
   tasks.isolated(limits: tasks.Limits { cpu: :total(5s) }, () => script())
@@ -194,4 +212,5 @@ fn main() {
   in_time("making garbage beside a large array", garbage_beside_array)
   in_time("reading through a chain of a million", read_through_long_chain)
   in_time("inventing names to inherit", invent_inherited_names)
+  in_time("making dead functions", make_dead_functions)
 }

@@ -1,0 +1,46 @@
+// An engine keeps the shape of a function's object literal in that function, for as long as it
+// lives.
+import shapes { Object, ObjectHeap, ShapeHandle, Stats, Traced, Tracer }
+
+type Value = number(Int) | object(Object) | literal(Frozen<ShapeHandle>)
+
+Value is Traced {
+  fn trace(self, edit tracer: Tracer) {
+    if self is :object(object) { tracer.keep(object) }
+  }
+}
+
+// Makes a function whose literal has these names, and leaves no object with that shape.
+fn new_function(edit heap: ObjectHeap<Value>, names: [Str]) -> Object {
+  sample = heap.new_object()
+  for name in names { heap.set(sample, name, :number(0)) }
+  function = heap.new_object()
+  handle = heap.hold_shape(sample)
+  heap.set(function, "literal", :literal(Frozen.of(handle)))
+  for name in names { _ = heap.remove(sample, name) }
+  function
+}
+
+fn literal_of(heap: ObjectHeap<Value>, function: Object) -> Frozen<ShapeHandle> {
+  if heap.get(function, "literal") is some(:literal(handle)) { return handle }
+  panic("a function has a literal")
+}
+
+test "a function's literal lasts just as long as the function" {
+  var heap = ObjectHeap<Value>.new(1)
+  f = new_function(edit heap, ["x", "y"])
+  g = new_function(edit heap, ["x", "y"])
+  heap.collect_layout()
+  for function in [f, g] {
+    expect heap.shape_names(literal_of(heap, function).value) == ["x", "y"]
+  }
+
+  for _ in 0..2 { heap.collect([:object(f)]) }
+  literal = literal_of(heap, f)
+  expect not heap.is_live(g) and heap.shape_names(literal.value) == ["x", "y"]
+  point = heap.new_object_with(literal.value, [:number(1), :number(2)])
+  expect heap.get(point, "x") is some(:number(1)) and heap.get(point, "y") is some(:number(2))
+
+  for _ in 0..2 { heap.collect([]) }
+  expect heap.stats() is Stats { objects: 0, shapes: 1, names: 0, .. }
+}
