@@ -22,6 +22,7 @@ type Step =
   | remove_several(Pick, u8)
   | toggle_root(u8)
   | hold(u8)
+  | hold_for(u8, u8)
   | release(u8)
   | new_object_with(u8, u8?)
   | collect
@@ -42,7 +43,7 @@ fn PlainObject.value(self, name: Str) -> Value? {
   @properties.first_where(property => property.name == name)?.value
 }
 
-type Held { handle: ShapeHandle, names: List<Text> }
+type Held { handle: ShapeHandle, names: List<Text>, owner: Object? = none }
 
 type Run {
   heap: ObjectHeap<Value>,
@@ -120,6 +121,12 @@ fn Run.step(edit self, step: Step) {
     :hold(pick) => {
       plain = @live[@position(pick)]
       @held.push(Held { handle: @heap.hold_shape(plain.reference), names: plain.names() })
+    }
+    :hold_for(pick, other) => {
+      owner = @reference(other)
+      plain = @live[@position(pick)]
+      handle = @heap.hold_shape(plain.reference)
+      @held.push(Held { handle, names: plain.names(), owner })
     }
     :release(pick) => if not @held.is_empty() {
       Held { handle, .. } = @held.remove(Int(pick) % @held.size)
@@ -201,6 +208,7 @@ fn Run.collect(edit self) {
   }
 
   @live.retain(plain => reached.has(plain.reference))
+  @held.retain(held => if held.owner is some(owner) { reached.has(owner) } else { true })
   @expect_no_garbage()
 }
 
@@ -298,7 +306,7 @@ fn random_step(edit rng: random.Rng) -> Step {
   pick = Pick { object: u8(rng.below(256)), name: u8(rng.below(256)), is_cached: rng.below(2) == 0 }
   other = u8(rng.below(256))
   above = if rng.below(4) == 0 { none } else { some(u8(rng.below(256))) }
-  match rng.below(41) {
+  match rng.below(43) {
     0..=2 => :new_object
     3..=5 => :set(pick, other)
     6 => :set_several(pick, other)
@@ -316,6 +324,7 @@ fn random_step(edit rng: random.Rng) -> Step {
     29..=31 => :set_prototype(other, above)
     32..=35 => :get_inherited_cached(pick)
     36..=37 => :collect_layout
+    38..=39 => :hold_for(pick.object, other)
     else => :collect
   }
 }
