@@ -47,6 +47,8 @@ A collection is a full one (`collect`) or a layout one (`collect_layout`), unles
     also take a step for each handle, and for each property of a wide object that has lost one since
     the last collection.
 20. The rules about time hold in a program that's built as JavaScript too.
+21. A handle that has an owner holds its shape until it's released or a full collection drops that owner,
+    and no longer. No collection releases any other handle, or changes any handle's properties.
 
 ## Other rules
 - The empty shape always survives, since every new object starts with it. So an empty heap still has
@@ -55,7 +57,8 @@ A collection is a full one (`collect`) or a layout one (`collect_layout`), unles
   of n properties could be left with n lists.
 - A property can be removed.
 - A handle holds a shape, and not an object. If it's dropped without `release`, it goes on holding
-  the shape for as long as the heap lasts.
+  the shape for as long as its owner lives, or for as long as the heap lasts if it has no owner.
+- A handle's owner is given when the handle is made, and never changes.
 - The package asks for no `Random`, so heaps with one seed can't tell each other's objects or handles
   apart.
 - A name is any text, even an empty one. Names that look like numbers get no special order.

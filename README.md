@@ -55,6 +55,7 @@ That prints `["x"] needs 2 shapes`, one of which is the empty shape. demo/main.s
 | `names(object)` | Lists the properties, in the order that they were added. |
 | `same_shape(a, b)` | Says whether two objects share a shape. |
 | `hold_shape(object)`, `release(handle)` | Keeps a shape alive with no object, until its handle is released. Dropping the handle doesn't release it. |
+| `hold_shape(object, owner)` | Does the same, but the heap releases the handle when it collects `owner`. |
 | `new_object_with(handle, values)`, `has_shape(object, handle)`, `shape_names(handle)` | Makes an object of a held shape, tests for that shape, or lists its properties. |
 | `collect(roots)` | Drops the objects that the roots don't lead to, through values and prototypes, and the layout data that's then unused. |
 | `should_collect()` | Says whether the heap has grown enough for that to be worthwhile. |
@@ -181,6 +182,49 @@ That counts objects, values, handles and layout data, but no size that you repor
 Dead objects keep their shapes, and values keep their room, until the next `collect`. So a layout
 collection doesn't start the wait for `should_collect` again, or forget any size that you've reported.
 What it frees just stops counting.
+
+## Keeping a handle in an object
+An engine may keep the shape of a function's object literal in that function. It won't get the handle
+back when the function is collected, so make the function the handle's *owner*:
+
+```stet
+import you/shapes { Object, ObjectHeap, ShapeHandle, Traced, Tracer }
+
+// A handle can't be copied. A Frozen one can, which lets you use it while you edit the heap.
+type Value = number(Int) | object(Object) | literal(Frozen<ShapeHandle>)
+
+Value is Traced {
+  fn trace(self, edit tracer: Tracer) {
+    if self is :object(object) { tracer.keep(object) }
+  }
+}
+
+fn main() {
+  var heap = ObjectHeap<Value>.new(seed: u64(Random.below(Int.max_value())))
+  sample = heap.new_object()
+  for name in ["x", "y"] { heap.set(sample, name, :number(0)) }
+  function = heap.new_object()
+  handle = heap.hold_shape(sample, owner: function)
+  heap.set(function, "literal", :literal(Frozen.of(handle)))
+
+  heap.collect([:object(function)])
+  if copy heap.get(function, "literal") is some(:literal(literal)) {
+    point = heap.new_object_with(literal.value, [:number(1), :number(2)])
+    Console.print("{heap.names(point)}")
+  }
+
+  heap.collect([])
+  Console.print("{heap.stats().names} names are left")
+}
+```
+
+That prints `["x", "y"]` and `0 names are left`. The `collect` that drops the owner releases its handles,
+and drops their shapes unless something else needs them. Until then they're like any others, wherever you
+keep them, and you may release one sooner.
+
+A handle doesn't keep its owner alive, and using or releasing one after its owner is collected panics. So
+give each function a handle of its own. Handles that have owners count toward `should_collect`, but not
+in `layout_bytes`.
 
 ## Speed and memory
 test/benchmark.stet prints these, here from one core of an x86-64 machine. They include the time for
@@ -326,7 +370,7 @@ takes about a second and 4 MB. It also times them on wide objects, and beside a 
 test/javascript.sh runs test/new_names.stet as JavaScript, which times calls in a heap that keeps gaining
 names.
 
-**Checked at run time,** with a panic: using a collected object, using an object or a handle from a
+**Checked at run time,** with a panic: using a collected object or a handle that it owned, using an object or a handle from a
 heap with another seed, giving `new_object_with` the wrong number of values, reporting a negative size,
 and any index or count that isn't proved to fit. Ids and lengths have 32 bits, so that includes a
 name of 4 GiB, and about four billion objects, shapes or names at once.

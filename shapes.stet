@@ -45,6 +45,8 @@ pub unique type ObjectHeap<V: Traced> {
   holders: Holders = Holders.new(),
   // The shape that each handle holds, by the handle's number. Numbers are never reused.
   held: Map<Int, ShapeId> = Map(),
+  // The object that a handle lasts as long as, if it has one.
+  owners: Map<Int, Object> = Map(),
   next_handle: Int,
   // A collection is due when the heap's own data reaches this size. Reported growth lowers it.
   collect_at_bytes: i128 = min_growth_bytes,
@@ -62,6 +64,7 @@ pub unique type ObjectHeap<V: Traced> {
   }
   // So is each held shape, and no handle's number will be given out again.
   claim every number, shape in @held { Int(shape) < @tree.count() and number < @next_handle }
+  claim every number, _ in @owners { @held.has(number) }
   // A reference to a collected object never leads to another, as proved.stet spells out. The
   // exception lends a value, and makes its changes through a method that this covers.
   claim every method except [get_inherited_cached] { @objects.generations_only_grew(old @objects) }
@@ -70,8 +73,9 @@ pub unique type ObjectHeap<V: Traced> {
     if (old self).remembers_rightly() { @remembers_rightly() }
   }
 
-// The host's hold on a shape, which survives until the handle is given to `release`. Just dropping
-// the handle leaves the shape held. Use it only with the heap that it came from.
+// The host's hold on a shape, which survives until the handle is given to `release`, or its owner
+// is collected. Just dropping the handle leaves the shape held. Use it only with the heap that it
+// came from.
 pub unique type ShapeHandle { number: Int }
 
 // What a heap holds now, including any garbage since the last collection.
@@ -534,13 +538,19 @@ pub fn ObjectHeap.same_shape(self, a: Object, b: Object) -> Bool {
 
 // Keeps the shape that an object has now, whatever happens to the object. This may take a step for
 // each property, if the object is wide and has lost one.
-pub fn ObjectHeap.hold_shape(edit self, object: Object) -> ShapeHandle {
+//
+// If there's an owner, the collection that drops the owner releases the handle, and using it after
+// that causes a panic. A handle doesn't keep its owner alive.
+pub fn ObjectHeap.hold_shape(edit self, object: Object, owner: Object? = none) -> ShapeHandle {
   claim @held.get(result.number) is some(shape) and @has_keys_of(object, Int(shape))
   claim not (old @held).has(result.number) and @changes_only_handle(result.number, old self)
+  claim @owners.get(result.number) == owner and if owner is some(keeper) { @is_live(keeper) }
 
+  if owner is some(keeper) { @objects.require_live(keeper) }
   @settle(object)
   number = @next_handle
   @held[number] = @objects.shape(object)
+  if owner is some(keeper) { @owners[number] = keeper }
   @next_handle += 1
   ShapeHandle { number }
 }
@@ -548,9 +558,10 @@ pub fn ObjectHeap.hold_shape(edit self, object: Object) -> ShapeHandle {
 pub fn ObjectHeap.release(edit self, take handle: ShapeHandle) {
   require @held.has(handle.number)
   claim not @held.has(handle.number) and @changes_only_handle(handle.number, old self)
-  claim identical(self, ObjectHeap { ..old self, held: @held })
+  claim identical(self, ObjectHeap { ..old self, held: @held, owners: @owners })
 
   @held.swap_remove(handle.number)
+  @owners.swap_remove(handle.number)
 }
 
 // Like `same_shape`, this may compare each name.
@@ -594,12 +605,14 @@ pub fn ObjectHeap.new_object_with(
 }
 
 fn ObjectHeap.held_shape(self, handle: ShapeHandle) -> ShapeId {
-  @held.get(handle.number) else panic("this handle is from another heap")
+  @held.get(handle.number)
+    else panic("this handle's owner was collected, or it's from another heap")
 }
 
 // Drops each object that the roots don't lead to, through values and prototypes, and all the layout
 // data that's then unused. The roots are the values that the host still holds, such as its stack
-// and its globals. No object is ever collected outside this call.
+// and its globals. No object is ever collected outside this call, which also releases the handles
+// that those objects own.
 pub fn ObjectHeap.collect(edit self, roots: [V]) {
   // The objects that stay are just those that the roots lead to.
   claim if is_traced_plainly<V>() { @objects.keeps_just_reachable(roots, old @objects) }
@@ -618,8 +631,9 @@ pub fn ObjectHeap.collect(edit self, roots: [V]) {
   // Nothing that inherited reads found is remembered.
   claim @holders.is_empty()
 
-  // Every handle still holds a shape with the same properties.
-  claim @keeps_handles(old self)
+  // A handle is released just if its owner is collected. Every other keeps its owner, and still
+  // holds a shape with the same properties.
+  claim @keeps_handles_but_orphans(old self)
 
   // A shape survives only if a live object, a handle or a surviving descendant needs it.
   claim every shape in 1..@tree.count() {
@@ -636,6 +650,7 @@ pub fn ObjectHeap.collect(edit self, roots: [V]) {
   // turns out to be dead costs no more than making it did.
   @settle_all()
   visited = @objects.collect(roots)
+  release_orphans(edit @held, edit @owners, @objects)
   @collect_layout()
 
   // The next collection has to visit the roots and the handles again, as well as the survivors. It
@@ -643,6 +658,27 @@ pub fn ObjectHeap.collect(edit self, roots: [V]) {
   kept = visited.owned_bytes + @bytes() + value_bytes * (roots.size + @held.size)
   work = max(kept, value_bytes * visited.references)
   @collect_at_bytes = @bytes() + max(work, min_growth_bytes)
+}
+
+// Releases each handle whose owner has been collected.
+fn release_orphans<V: Traced>(
+  edit held: Map<Int, ShapeId>,
+  edit owners: Map<Int, Object>,
+  objects: Objects<V>,
+) {
+  claim every number: Int {
+    if is_orphan(number, old owners, objects) {
+      not held.has(number) and not owners.has(number)
+    } else {
+      held.get(number) == (old held).get(number) and owners.get(number) == (old owners).get(number)
+    }
+  }
+
+  for number, owner in owners {
+    if not objects.is_live(owner) { held.swap_remove(number) }
+  }
+
+  owners.retain((_, owner) => objects.is_live(owner))
 }
 
 // Drops the layout data that no object or handle needs. It takes no roots, never calls `trace` and
@@ -684,6 +720,7 @@ pub fn ObjectHeap.collect_layout(edit self) {
   new_ids = @tree.collect(needed)
   @objects.renumber_shapes(new_ids)
   renumber_held(edit @held, new_ids)
+  @owners.shrink_to_fit()
   @kept_layout_bytes = @layout_bytes()
 }
 
@@ -724,7 +761,8 @@ pub fn ObjectHeap.report_growth(edit self, bytes: Int) {
 // collects whenever this is true spends a bounded share of its time on it, apart from any that its
 // `trace` spends on items that it neither keeps nor reports.
 //
-// Layout data counts, since a script can invent names without making any object. Memory that the
+// Layout data counts, since a script can invent names without making any object. So do the handles
+// that have owners, since only a collection may release them. Memory that the
 // host's values own counts if it's given to `report_growth` and `Tracer.report_owned`.
 pub fn ObjectHeap.should_collect(self) -> Bool { @bytes() >= @collect_at_bytes }
 
@@ -739,7 +777,10 @@ pub fn ObjectHeap.should_collect_layout(self) -> Bool {
   @layout_bytes() - @kept_layout_bytes >= max(kept, min_growth_bytes)
 }
 
-fn ObjectHeap.bytes(self) -> Int { @objects.bytes() + @layout_bytes() }
+// A handle that has an owner is in two maps.
+fn ObjectHeap.bytes(self) -> Int {
+  @objects.bytes() + @layout_bytes() + 2 * handle_bytes * @owners.size
+}
 
 fn ObjectHeap.layout_bytes(self) -> Int { @tree.bytes() + @drafts.bytes + @holders.bytes() }
 

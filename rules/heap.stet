@@ -115,12 +115,30 @@ spec fn ObjectHeap.keeps_properties(self, object: Object, before: ObjectHeap<V>)
     }
 }
 
-// The same handles are held as before, and each one's shape has the same properties.
+// The same handles are held as before, with the same owners, and each one's shape has the same
+// properties.
 pub spec fn ObjectHeap.keeps_handles(self, before: ObjectHeap<V>) -> Bool {
-  every number: Int {
+  identical(@owners, before.owners) and every number: Int {
     @held.has(number) == before.held.has(number)
       and if @held.has(number) {
         @tree.has_same(Int(@held[number]), before.tree, Int(before.held[number]))
+      }
+  }
+}
+
+// A handle has an owner, which isn't live.
+spec fn is_orphan<V: Traced>(number: Int, owners: Map<Int, Object>, objects: Objects<V>) -> Bool {
+  owners.get(number) is some(owner) and not objects.is_live(owner)
+}
+
+// The same as `keeps_handles`, except that each handle whose owner is no longer live has gone.
+spec fn ObjectHeap.keeps_handles_but_orphans(self, before: ObjectHeap<V>) -> Bool {
+  every number: Int {
+    @held.has(number)
+        == (before.held.has(number) and not is_orphan(number, before.owners, @objects))
+      and if @held.has(number) {
+        @owners.get(number) == before.owners.get(number)
+          and @tree.has_same(Int(@held[number]), before.tree, Int(before.held[number]))
       }
   }
 }
@@ -140,7 +158,9 @@ spec fn ObjectHeap.changes_only(self, changed: Object, before: ObjectHeap<V>) ->
 
 spec fn ObjectHeap.changes_only_handle(self, changed: Int, before: ObjectHeap<V>) -> Bool {
   @keeps_objects(before) and every number: Int {
-    number == changed or @held.get(number) == before.held.get(number)
+    number == changed
+      or (@held.get(number) == before.held.get(number)
+        and @owners.get(number) == before.owners.get(number))
   }
 }
 

@@ -32,3 +32,5 @@ try_example 2 "woof
 yip
 an object can't inherit from itself"
 try_example 3 '20 names are left'
+try_example 4 '["x", "y"]
+0 names are left'

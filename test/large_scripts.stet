@@ -186,8 +186,8 @@ fn make_dead_functions() {
   for n in 0..1_000_000 {
     sample = heap.new_object()
     heap.set(sample, "key{n}", :number(n))
-    _function = heap.new_object()
-    _handle = heap.hold_shape(sample)
+    function = heap.new_object()
+    _handle = heap.hold_shape(sample, owner: function)
     expect_that(heap.stats().layout_bytes < 20_000_000)
     if heap.should_collect() { heap.collect([]) }
   }

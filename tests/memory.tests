@@ -29,7 +29,7 @@ fn object_of_width(edit heap: ObjectHeap<Value>, width: Int) -> Object {
   object
 }
 
-type Garbage = descendants | branches | long_name | handles
+type Garbage = descendants | branches | long_name | handles | owned_handles
 
 // This makes no new object, since the table of objects doesn't shrink.
 fn make_garbage(edit heap: ObjectHeap<Value>, doomed: Object, garbage: Garbage) {
@@ -44,6 +44,7 @@ fn make_garbage(edit heap: ObjectHeap<Value>, doomed: Object, garbage: Garbage) 
       handles = List.filled_by(2000, _ => heap.hold_shape(doomed))
       for handle in take handles { heap.release(handle) }
     }
+    :owned_handles => for _ in 0..2000 { _ = heap.hold_shape(doomed, owner: doomed) }
   }
 }
 
@@ -193,7 +194,7 @@ test "new inherited reads make a collection due, and repeated ones don't" {
   expect not heap.should_collect()
 }
 
-type LayoutGarbage = lost_names | long_name | handles | inherited_reads
+type LayoutGarbage = lost_names | long_name | handles | owned_handles | inherited_reads
 
 // None of this leaves any room among the values, which only a full collection gives back.
 fn make_layout_garbage(edit heap: ObjectHeap<Value>, object: Object, garbage: LayoutGarbage) {
@@ -207,6 +208,10 @@ fn make_layout_garbage(edit heap: ObjectHeap<Value>, object: Object, garbage: La
       _ = heap.remove(object, "n".repeat(10_000))
     }
     :handles => make_garbage(edit heap, object, :handles)
+    :owned_handles => {
+      handles = List.filled_by(2000, _ => heap.hold_shape(object, owner: object))
+      for handle in take handles { heap.release(handle) }
+    }
     :inherited_reads => read_inherited(edit heap, [object], "missing", 2000)
   }
 }

@@ -125,7 +125,7 @@ fn Run.step(edit self, step: Step) {
     :hold_for(pick, other) => {
       owner = @reference(other)
       plain = @live[@position(pick)]
-      handle = @heap.hold_shape(plain.reference)
+      handle = @heap.hold_shape(plain.reference, owner)
       @held.push(Held { handle, names: plain.names(), owner })
     }
     :release(pick) => if not @held.is_empty() {

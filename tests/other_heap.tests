@@ -33,6 +33,7 @@ type Mixup =
   | names
   | same_shape
   | hold_shape
+  | own_handle
   | object_has_shape
   | has_shape_of_handle
   | shape_names
@@ -84,6 +85,7 @@ test "every call refuses what came from another heap" (seed: u64, bit: Bit, earl
       :names => _ = heap.names(object)
       :same_shape => _ = heap.same_shape(own, object)
       :hold_shape => _ = heap.hold_shape(object)
+      :own_handle => _ = heap.hold_shape(own, owner: object)
       :object_has_shape => _ = heap.has_shape(object, own_handle)
       :has_shape_of_handle => _ = heap.has_shape(own, handle)
       :shape_names => _ = heap.shape_names(handle)

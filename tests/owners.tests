@@ -1,6 +1,8 @@
 // An engine keeps the shape of a function's object literal in that function, for as long as it
 // lives.
 import shapes { Object, ObjectHeap, ShapeHandle, Stats, Traced, Tracer }
+import sim
+import tasks
 
 type Value = number(Int) | object(Object) | literal(Frozen<ShapeHandle>)
 
@@ -15,7 +17,7 @@ fn new_function(edit heap: ObjectHeap<Value>, names: [Str]) -> Object {
   sample = heap.new_object()
   for name in names { heap.set(sample, name, :number(0)) }
   function = heap.new_object()
-  handle = heap.hold_shape(sample)
+  handle = heap.hold_shape(sample, owner: function)
   heap.set(function, "literal", :literal(Frozen.of(handle)))
   for name in names { _ = heap.remove(sample, name) }
   function
@@ -43,4 +45,56 @@ test "a function's literal lasts just as long as the function" {
 
   for _ in 0..2 { heap.collect([]) }
   expect heap.stats() is Stats { objects: 0, shapes: 1, names: 0, .. }
+}
+
+test "a handle that's dropped holds its shape while its owner lives, or for good if it has none" {
+  var heap = ObjectHeap<Value>.new(1)
+  owner = heap.new_object()
+  samples = ["x", "y"].map(name => {
+    sample = heap.new_object()
+    heap.set(sample, name, :number(0))
+    sample
+  })
+
+  _ = heap.hold_shape(samples[0], owner)
+  _ = heap.hold_shape(samples[1])
+  heap.collect([:object(owner)])
+  expect heap.stats() is Stats { objects: 1, shapes: 3, .. }
+
+  // The owner's entry is reused, by an object that then survives.
+  heap.collect([])
+  heap.collect(List.filled_by(3, _ => Value.object(heap.new_object())))
+  expect heap.stats() is Stats { objects: 3, shapes: 2, names: 1, .. }
+}
+
+test "handles that only a collection will release make one due, even if they share a shape" {
+  var heap = ObjectHeap<Value>.new(1)
+  function = heap.new_object()
+  for _ in 0..20_000 { heap.release(heap.hold_shape(function, owner: function)) }
+  expect not heap.should_collect()
+  for _ in 0..20_000 { _ = heap.hold_shape(function, owner: function) }
+  expect heap.should_collect()
+  heap.collect(each([], [Value.object(function)]))
+  expect not heap.should_collect()
+}
+
+type Misuse = shape_names | has_shape | new_object_with | release | dead_owner
+
+test "using a handle whose owner was collected is a panic, and so is giving one to such an owner" {
+  sim.allow_panics(1)
+  misuse = each(Misuse.all)
+  expect tasks.isolated(() => {
+    var heap = ObjectHeap<Value>.new(1)
+    owner = heap.new_object()
+    sample = heap.new_object()
+    handle = heap.hold_shape(sample, owner)
+    heap.collect([:object(sample)])
+    match misuse {
+      :shape_names => _ = heap.shape_names(handle)
+      :has_shape => _ = heap.has_shape(sample, handle)
+      :new_object_with => _ = heap.new_object_with(handle, [])
+      :release => heap.release(handle)
+      :dead_owner => _ = heap.hold_shape(sample, owner)
+    }
+  }) fails tasks.StopReport { reason: :panic, .. }
 }
