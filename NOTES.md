@@ -1,7 +1,10 @@
 # Notes
 
 ## Open questions about the spec
-None.
+- Does "whatever its values share" cover one list of objects that's put straight in many properties? The
+  heap can't tell that from as many lists, and waits 16 bytes for each reference that it follows. So 10,000
+  objects in 10,000 properties allow 1.6 GB of garbage. A shorter wait would break rule 11, and slow today's
+  hosts. Rule 10 takes it that the host does as README.md says, and shares an object that holds the list.
 
 ## Rules that must always hold
 A collection is a full one (`collect`) or a layout one (`collect_layout`), unless a rule says which.
@@ -24,7 +27,8 @@ A collection is a full one (`collect`) or a layout one (`collect_layout`), unles
 9. Whatever has been removed from an object, it has exactly its remaining properties and values, in
    order, and the same shape as any object with those names in that order.
 10. However many names pass through one object, a host that follows `should_collect` or
-    `should_collect_layout` holds memory in proportion to what its collections have to keep.
+    `should_collect_layout` holds memory in proportion to what its collections have to keep. That's
+    so whatever its values share, if it reports and shares memory as README.md says.
 11. Averaged over a run, with the collections that `should_collect` or `should_collect_layout` asks for,
     `get`, `set`, `remove` and the calls through a site take a time that doesn't grow with the object's
     width or the number of handles.

@@ -14,13 +14,14 @@ value, and say which objects a value refers to.
 ```stet
 import you/shapes { Object, ObjectHeap, Traced, Tracer }
 
-type Value = number(Int) | text(Text) | object(Object)
+type Value = number(Int) | text(Text) | shared_text(Frozen<Text>) | object(Object)
 
 Value is Traced {
   fn trace(self, edit tracer: Tracer) {
     match self {
       :number(_) => {}
       :text(text) => tracer.report_owned(text.size)
+      :shared_text(_) => {}  // It's reported just once, when it's made.
       :object(object) => tracer.keep(object)
     }
   }
@@ -30,10 +31,12 @@ fn main() {
   var heap = ObjectHeap<Value>.new(seed: u64(Random.below(Int.max_value())))
   point = heap.new_object()
   heap.set(point, "x", :number(3))
+  source = Frozen.of("-".repeat(1_000_000))
+  heap.report_growth(source.size)
 
   for n in 0..100_000 {
     scratch = heap.new_object()
-    heap.set(scratch, "x", :number(n))
+    heap.set(scratch, "source", :shared_text(source))
     page = "-".repeat(5000)
     heap.report_growth(page.size)
     heap.set(scratch, "key{n}", :text(page))
@@ -74,6 +77,17 @@ memory, report it in both of the ways shown above:
 - Call `tracer.report_owned(bytes)` from `trace`. The heap has to grow by at least the sum of those
   before the next collection is due, so a large array isn't scanned too often. Each `collect` counts
   them afresh.
+
+**Report shared memory once, with `report_growth` when you make it, and never from `trace`.** The heap
+can't tell what's shared, and calls `trace` for each value that has it.
+
+Reporting too much loses no data, but it can cost a lot. Too much from `trace` puts off the next
+collection, and lets that much garbage pile up: a text of 1 MB that's reported from 10,000 properties
+allows 10 GB. Too much growth has you collecting more often than you need to.
+
+Each `keep` adds to the wait too, as 16 bytes would, since the next collection has to repeat it. So to
+share a list of objects, put it in one object and share that. Then it's traced just once, as its
+object's own memory.
 
 Reports are optional, change only what `should_collect` says, and aren't part of `layout_bytes`. A
 negative size panics.
@@ -364,7 +378,8 @@ objects are said to have the same names, it's only tested that names spelled ali
 
 The benchmark also checks how much layout data is left after millions of invented names.
 test/large_scripts.stet checks time and peak memory on objects of 100,000 properties and more. It also
-checks time on a chain of a million objects, and layout data after millions of inherited reads.
+checks time on a chain of a million objects, layout data after millions of inherited reads or a million
+dead functions, and peak memory when values share a text or a list.
 test/layout_only.stet passes two million names through one object with only layout collections, which
 takes about a second and 4 MB. It also times them on wide objects, and beside a million handles.
 test/javascript.sh runs test/new_names.stet as JavaScript, which times calls in a heap that keeps gaining

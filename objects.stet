@@ -32,7 +32,8 @@ pub type Tracer { pending: List<Object>, owned_bytes: i128 = 0 }
 pub fn Tracer.keep(edit self, object: Object) { @pending.push(object) }
 
 // Says that the value being traced owns this many bytes. The heap then has to grow by that much
-// more before `should_collect` is true again. A negative size causes a panic.
+// more before `should_collect` is true again. Leave out memory that other values share, or it would
+// count once for each. A negative size causes a panic.
 pub fn Tracer.report_owned(edit self, bytes: Int) {
   require bytes >= 0
   claim @pending == old @pending

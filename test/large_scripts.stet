@@ -1,16 +1,22 @@
 // Runs scripts that are too large for a test, in a built program. Each follows `should_collect`,
-// and panics if it gets a wrong answer or takes more than five seconds.
+// and panics if it gets a wrong answer or goes past its limit of time or memory.
 import random
 import runtime
 import shapes { Object, ObjectHeap, Site, Stats, Traced, Tracer }
 import tasks
 
-type Value = number(Int) | object(Object) | array(List<Value>)
+type Value =
+  | number(Int)
+  | object(Object)
+  | array(List<Value>)
+  | shared_text(Frozen<Text>)
+  | shared_list(Frozen<List<Object>>)
 
 Value is Traced {
   fn trace(self, edit tracer: Tracer) {
     match self {
-      :number(_) => {}
+      :number(_) | :shared_text(_) => {}
+      :shared_list(objects) => for object in objects.value { tracer.keep(object) }
       :object(object) => tracer.keep(object)
       :array(items) => {
         tracer.report_owned(16 * items.size)
@@ -198,9 +204,41 @@ fn make_dead_functions() {
   )
 }
 
-fn in_time(title: Str, script: fn()) {
+type Shared = text | list_in_object
+
+// The root has one large thing in 10,000 properties, in the way that README.md asks for.
+fn garbage_beside_shared(shared: Shared) {
+  var host = Host.new()
+  value: Value = match shared {
+    :text => :shared_text(Frozen.of("-".repeat(1_000_000)))
+    :list_in_object => {
+      holder = host.heap.new_object()
+      objects = List.filled_by(10_000, _ => host.heap.new_object())
+      host.heap.set(holder, "items", :shared_list(Frozen.of(objects)))
+      :object(holder)
+    }
+  }
+
+  host.heap.report_growth(if shared is :text { 1_000_000 } else { 80_000 })
+  for n in 0..10_000 { host.heap.set(host.root, "function{n}", value) }
+  host.collect()
+  for n in 0..10_000_000 {
+    host.heap.set(host.heap.new_object(), "key{n}", :number(n))
+    if host.heap.should_collect() { host.collect() }
+  }
+
+  for n in 0..10_000 {
+    expect_that(host.heap.get(host.root, "function{n}") == value)
+  }
+}
+
+fn in_time(title: Str, script: fn()) { run(title, tasks.Limits { cpu: :total(5s) }, script) }
+
+fn in_memory(title: Str, memory: Int, script: fn()) { run(title, tasks.Limits { memory }, script) }
+
+fn run(title: Str, limits: tasks.Limits, script: fn()) {
   start = Clock.monotonic()
-  tasks.isolated(limits: tasks.Limits { cpu: :total(5s) }, () => script())
+  tasks.isolated(limits: limits, () => script())
   Console.print("{title} took {(Clock.monotonic() - start).ms()} ms")
 }
 
@@ -213,4 +251,11 @@ fn main() {
   in_time("reading through a chain of a million", read_through_long_chain)
   in_time("inventing names to inherit", invent_inherited_names)
   in_time("making dead functions", make_dead_functions)
+  for shared in Shared.all {
+    in_memory(
+      "making garbage beside a shared {shared.name}",
+      50_000_000,
+      () => garbage_beside_shared(shared),
+    )
+  }
 }

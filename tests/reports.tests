@@ -93,6 +93,36 @@ test "the wait follows what live values own now" (buffers: List<(Place, u32)>, f
   expect heap.should_collect()
 }
 
+test "what a value owns counts however many references the collection follows" {
+  var heap = ObjectHeap<Value>.new(1)
+  root = heap.new_object()
+  for n in 0..2000 { heap.set(root, "{n}", :object(heap.new_object())) }
+  heap.set(root, "buffer", :buffer(50_000_000))
+
+  // This is traced after the buffer, and adds no object.
+  repeats = each(0, 100_000)
+  if repeats > 0 {
+    heap.set(root, "repeats", :array(List.filled(repeats, root)))
+  }
+
+  heap.collect([:object(root)])
+  heap.report_growth(40_000_000)
+  expect not heap.should_collect()
+  heap.report_growth(20_000_000)
+  expect heap.should_collect()
+}
+
+test "a size that's reported from each of many properties puts off a collection by their sum" {
+  var heap = ObjectHeap<Value>.new(1)
+  root = heap.new_object()
+  for n in 0..10_000 { heap.set(root, "{n}", :buffer(1_000_000)) }
+  heap.collect([:object(root)])
+  heap.report_growth(10_000_000_000)
+  expect not heap.should_collect()
+  heap.report_growth(2_000_000)
+  expect heap.should_collect()
+}
+
 // Returns how many empty objects it takes to make a collection due.
 fn objects_until_due(edit heap: ObjectHeap<Value>) -> Int {
   var made = 0
