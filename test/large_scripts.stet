@@ -232,6 +232,20 @@ fn garbage_beside_shared(shared: Shared) {
   }
 }
 
+// The list starts with collected objects, whose entries the live ones have taken.
+fn collect_shared_list() {
+  var heap = ObjectHeap<Value>.new(u64(Random.below(Int.max_value())))
+  dead = List.filled_by(1000, _ => heap.new_object())
+  heap.collect([])
+  live = List.filled_by(10_000, _ => heap.new_object())
+  list = Frozen.of(dead + live)
+  root = heap.new_object()
+  for n in 0..10_000 { heap.set(root, "key{n}", :shared_list(list)) }
+  heap.collect([:object(root)])
+  expect_that(heap.stats().objects == 10_001 and live.all(object => heap.is_live(object)))
+  expect_that(not dead.any(object => heap.is_live(object)))
+}
+
 fn in_time(title: Str, script: fn()) { run(title, tasks.Limits { cpu: :total(5s) }, script) }
 
 fn in_memory(title: Str, memory: Int, script: fn()) { run(title, tasks.Limits { memory }, script) }
@@ -251,6 +265,7 @@ fn main() {
   in_time("reading through a chain of a million", read_through_long_chain)
   in_time("inventing names to inherit", invent_inherited_names)
   in_time("making dead functions", make_dead_functions)
+  in_memory("collecting a shared list", 30_000_000, collect_shared_list)
   for shared in Shared.all {
     in_memory(
       "making garbage beside a shared {shared.name}",
