@@ -1,0 +1,91 @@
+// The memory for following references depends on the objects in the heap, however often they're
+// referred to. These tests run under a memory limit, so they see a collection's peak.
+import shapes { Object, ObjectHeap, Traced, Tracer }
+import tasks
+
+// It refers to each object in a shared list, this many times over.
+type Value = repeats(Frozen<List<Object>>, Int) | object(Object)
+
+Value is Traced {
+  fn trace(self, edit tracer: Tracer) {
+    match self {
+      :repeats(objects, times) => for _ in 0..times {
+        for object in objects.value { tracer.keep(object) }
+      }
+      :object(object) => tracer.keep(object)
+    }
+  }
+}
+
+// A collected object's entry has been reused by a live one. One from another heap may have no
+// entry.
+type Target = live | collected | other_heap
+type Targets = List<Target> where 1 <= it.size <= 4
+
+// Where the references are.
+type Place = one_root | many_roots | one_property | many_properties | chain_of_objects
+
+const width = 100
+
+// Returns roots that refer to the list about this many times.
+fn place_list(
+  edit heap: ObjectHeap<Value>,
+  place: Place,
+  list: Frozen<List<Object>>,
+  times: Int,
+) -> List<Value> {
+  var holder = heap.new_object()
+  part = Value.repeats(list, times.ceil_div(width))
+  match place {
+    :one_root => return [:repeats(list, times)]
+    :many_roots => return List.filled(width, part)
+    :one_property => heap.set(holder, "all", :repeats(list, times))
+    :many_properties => for n in 0..width { heap.set(holder, "{n}", part) }
+    :chain_of_objects => for _ in 0..width {
+      link = heap.new_object()
+      heap.set(link, "part", part)
+      heap.set(link, "next", :object(holder))
+      holder = link
+    }
+  }
+
+  [:object(holder)]
+}
+
+test "a collection's memory doesn't grow with the references that it follows" (targets: Targets) {
+  place = each(Place.all)
+  tasks.isolated(limits: tasks.Limits { memory: 200_000 }, () => {
+    var heap = ObjectHeap<Value>.new(1), other = ObjectHeap<Value>.new(2)
+    collected = List.filled_by(width, _ => heap.new_object())
+    heap.collect([])
+    live = List.filled_by(width, _ => heap.new_object())
+    list = targets.flat_map(target => match target {
+      :live => live
+      :collected => collected
+      :other_heap => List.filled_by(3 * width, _ => other.new_object())
+    })
+
+    // The last object is named just once, after all the others.
+    last = heap.new_object()
+    roots = place_list(edit heap, place, Frozen.of(list), 100_000 / list.size)
+    heap.collect(roots + [:object(last)])
+    expect heap.is_live(last) and not collected.any(object => heap.is_live(object))
+    expect live.all(object => heap.is_live(object) == targets.has(:live))
+  })
+}
+
+test "references to many collected objects take no memory, and hide no live one" {
+  count = 100_000
+  tasks.isolated(limits: tasks.Limits { memory: 8 * count + 200_000 }, () => {
+    var heap = ObjectHeap<Value>.new(1), list = List<Object>()
+    list.reserve(count + width)
+    for _ in 0..count / width {
+      for _ in 0..width { list.push(heap.new_object()) }
+      heap.collect([])
+    }
+
+    for _ in 0..width { list.push(heap.new_object()) }
+    heap.collect([:repeats(Frozen.of(list), 1)])
+    expect heap.stats().objects == width
+  })
+}
