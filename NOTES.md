@@ -53,6 +53,8 @@ A collection is a full one (`collect`) or a layout one (`collect_layout`), unles
 20. The rules about time hold in a program that's built as JavaScript too.
 21. A handle that has an owner holds its shape until it's released or a full collection drops that owner,
     and no longer. No collection releases any other handle, or changes any handle's properties.
+22. The memory that a collection needs for following references depends on the objects in the heap,
+    however often they, or collected ones, are referred to.
 
 ## Other rules
 - The empty shape always survives, since every new object starts with it. So an empty heap still has

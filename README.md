@@ -277,8 +277,9 @@ Making an object takes no longer on a long chain, and changing one takes no long
 from it. `get_inherited`, `holder`, `is_above` and `set_prototype` may take a step for each object in a
 chain, and `inherited_names` for each of their properties too.
 
-`collect` takes time in proportion to the objects, values, references and layout data in the heap.
-`collect_layout` takes it in proportion to the objects, handles and layout data. It only touches the
+`collect` takes time in proportion to the objects, values, references and layout data in the heap. Its
+memory for following references depends only on the objects, however often they're referred to.
+`collect_layout` takes time in proportion to the objects, handles and layout data. It only touches the
 values of a wide object whose new shape was put off, and takes a step for each of those. Working out
 such shapes can leave more layout data than there was before, with either call.
 
@@ -370,6 +371,8 @@ objects are said to have the same names, it's only tested that names spelled ali
 - Mixes of adding, replacing, reading and removing take a bounded number of steps each, with either kind
   of collection, on one object of 30,000 properties, on 16 of 5,000 and on 100 of 2,000. Adding and
   removing do so beside a million handles too.
+- A collection's peak memory doesn't grow with the references that it follows, whether they're to live
+  objects, collected ones or another heap's.
 - A layout collection gives back all the memory of what it drops, by the runtime's count. It takes a
   bounded number of steps for each object and piece of layout data, with many values, collected objects
   or released handles.

@@ -4,6 +4,7 @@
 part rules/objects
 
 import bitset { BitSet }
+import hint
 import ./prototypes { PrototypeLoop, Prototypes }
 import ./tree { ShapeId, max_narrow }
 
@@ -25,20 +26,52 @@ Object is Equal
 // The host's type of value, which has to tell the collector about each object that it refers to.
 pub trait Traced: Owned { trace(self, edit tracer: Tracer) }
 
-// Any number of reported sizes may be added up, so their total is wider than an Int.
-pub type Tracer { pending: List<Object>, owned_bytes: i128 = 0 }
+// What a collection has yet to visit, and what it has counted.
+type Worklist {
+  pending: List<Object> = [],
+  // References go unchecked until this many are pending, which is quickest when few are repeats.
+  max_unchecked: Size,
+  // The entries of the objects that have been added after a check, which each can be just once.
+  checked: BitSet = BitSet.new(),
+  references: Int = 0,
+  // Any number of reported sizes may be added up, so their total is wider than an Int.
+  owned_bytes: i128 = 0,
+}
+
+// It borrows the entries, to tell a live object from a collected one that had the same entry.
+pub type Tracer { entries: [Entry], work: Worklist }
 
 // Keeps an object alive through this collection. One that was already collected stays so.
-pub fn Tracer.keep(edit self, object: Object) { @pending.push(object) }
+pub fn Tracer.keep(edit self, object: Object) {
+  if @work.pending.size < @work.max_unchecked {
+    @work.pending.push(object)
+  } else {
+    @keep_once(object)
+  }
+}
+
+// A reference that's left out is counted here, and any other when it's visited.
+fn Tracer.keep_once(edit self, object: Object) {
+  // This leaves `keep` small enough for a host's `trace` to be inlined.
+  hint.no_inline()
+
+  if @work.checked.has(object.index) or not is_in(@entries, object) {
+    @work.references += 1
+  } else {
+    @work.checked.add(object.index)
+    @work.pending.push(object)
+  }
+}
 
 // Says that the value being traced owns this many bytes. The heap then has to grow by that much
 // more before `should_collect` is true again. Leave out memory that other values share, or it would
 // count once for each. A negative size causes a panic.
 pub fn Tracer.report_owned(edit self, bytes: Int) {
   require bytes >= 0
-  claim @pending == old @pending
+  claim @entries == old @entries
+  claim identical(@work, Worklist { ..old @work, owned_bytes: @work.owned_bytes })
 
-  @owned_bytes += bytes
+  @work.owned_bytes += bytes
 }
 
 // How many references a collection followed, and how much memory the values that it traced own.
@@ -76,8 +109,10 @@ internal fn Objects.count(self) -> Size { @in_use.size }
 // Roughly the memory that the objects take, which a collection could give back or reuse.
 internal fn Objects.bytes(self) -> Int { 28 * @in_use.size + value_bytes * @values.size }
 
-internal fn Objects.is_live(self, object: Object) -> Bool {
-  @entries.get(object.index) is some(entry) and entry.generation == object.generation
+internal fn Objects.is_live(self, object: Object) -> Bool { is_in(@entries, object) }
+
+fn is_in(entries: [Entry], object: Object) -> Bool {
+  entries.get(object.index) is some(entry) and entry.generation == object.generation
 }
 
 internal inline fn Objects.require_live(self, object: Object) {
@@ -306,16 +341,17 @@ internal fn Objects.collect(edit self, roots: [V]) -> ignorable Visited {
   // The survivors are the least set that has what the roots and its own members refer to.
   claim if is_traced_plainly<V>() { @keeps_just_reachable(roots, old self) }
 
-  var tracer = Tracer { pending: [] }, reached = BitSet.new(), old_values = @values.take()
-  var references = 0
-  trace_roots(roots, edit tracer)
-  while tracer.pending.pop() is some(object) {
+  var work = @trace_roots(roots), reached = BitSet.new(), old_values = @values.take()
+  while work.pending.pop() is some(object) {
     invariant @has_moved(reached, old self)
-    invariant if is_traced_plainly<V>() { (old self).is_tracing(roots, reached, tracer.pending) }
+    invariant if is_traced_plainly<V>() {
+      (old self).is_tracing(roots, reached, work.pending) and work.skips_only(old @entries, reached)
+    }
+
     invariant if is_traced_plainly<V>() {
       every set: List<Object> {
         if (old self).is_closed(roots, set) {
-          (old self).has_traced_within(set, reached, tracer.pending)
+          (old self).has_traced_within(set, reached, work.pending)
         }
       }
     }
@@ -330,39 +366,45 @@ internal fn Objects.collect(edit self, roots: [V]) -> ignorable Visited {
     invariant every index: u32 {
       if reached.has(index) and (old @prototypes).get(index) is some(above) {
         reached.has(above)
-          or (tracer.pending.last() is some(next)
+          or (work.pending.last() is some(next)
             and next.index == above
             and (old self).is_live(next))
       }
     }
 
-    references += 1
+    work.references += 1
     if not @is_live(object) or not reached.add(object.index) { continue }
 
-    spec waiting = tracer.pending
+    spec waiting = work.pending
     entry = @entries[object.index]
     prove every slot in 0..entry.size { (old self).value_at(object, slot) is not none }
     moved = Entry { ..entry, start: @values.size, capacity: capacity_to_keep(entry.size) }
     @entries[object.index] = moved
+
+    // A tracer can't outlast a change to the entries, so each object has a new one.
+    var tracer = Tracer { entries: @entries, work }
     move_and_trace(
       edit old_values[entry.start..entry.start + entry.size],
       edit @values,
       edit tracer,
     )
 
+    work = take tracer.work
     for _ in moved.size..moved.capacity { @values.push(none) }
-    if @prototype(object) is some(prototype) { tracer.keep(prototype) }
+    if @prototype(object) is some(prototype) { work.pending.push(prototype) }
 
     prove if is_traced_plainly<V>() {
       every target: Object {
-        tracer.pending.has(target) == (waiting.has(target) or (old self).links(object, target))
+        if (old self).is_live(target) and not reached.has(target.index) {
+          work.pending.has(target) == (waiting.has(target) or (old self).links(object, target))
+        }
       }
     }
   }
 
   @prototypes.sweep(@in_use, reached)
   @sweep(reached)
-  Visited { references, owned_bytes: tracer.owned_bytes }
+  Visited { references: work.references, owned_bytes: work.owned_bytes }
 }
 
 // A collection leaves a wide object some spare room. Otherwise one more property would move all its
@@ -424,15 +466,20 @@ internal fn Objects.renumber_shapes(edit self, new_ids: [ShapeId?]) {
   }
 }
 
-fn trace_roots<V: Traced>(roots: [V], edit tracer: Tracer) {
+// Starts a worklist, which will never have more than about two references for each object.
+fn Objects.trace_roots(self, roots: [V]) -> Worklist {
   claim if is_traced_plainly<V>() {
     every target: Object {
-      tracer.pending.has(target)
-        == ((old tracer).pending.has(target) or any root in roots { refers_to(root, target) })
+      if @is_live(target) {
+        result.pending.has(target) == (any root in roots { refers_to(root, target) })
+          and if result.checked.has(target.index) { result.pending.has(target) }
+      }
     }
   }
 
+  var tracer = Tracer { entries: @entries, work: Worklist { max_unchecked: @count() } }
   for root in roots { root.trace(edit tracer) }
+  take tracer.work
 }
 
 // Takes each of an object's values out of its old place, and adds it to the end of `values`.
@@ -447,9 +494,9 @@ fn move_and_trace<V: Traced>(edit source: [V?], edit values: List<V?>, edit trac
   }
 
   claim if is_traced_plainly<V>() {
-    every target: Object {
-      tracer.pending.has(target)
-        == ((old tracer).pending.has(target) or any at in 0..source.size {
+    tracer.follows(old tracer) and every target: Object {
+      tracer.has(target)
+        == ((old tracer).has(target) or any at in 0..source.size {
           (old source)[at] is some(value) and refers_to(value, target)
         })
     }
@@ -457,9 +504,9 @@ fn move_and_trace<V: Traced>(edit source: [V?], edit values: List<V?>, edit trac
 
   for at, edit slot in source {
     invariant if is_traced_plainly<V>() {
-      every target: Object {
-        tracer.pending.has(target)
-          == ((old tracer).pending.has(target) or any done in 0..at {
+      tracer.follows(old tracer) and every target: Object {
+        tracer.has(target)
+          == ((old tracer).has(target) or any done in 0..at {
             (old source)[done] is some(value) and refers_to(value, target)
           })
       }

@@ -13,7 +13,7 @@ pub type Value =
 
 pub Value is Traced {
   fn trace(self, edit tracer: Tracer) {
-    claim every target: Object {
+    claim tracer.follows(old tracer) and every target: Object {
       tracer.has(target) == ((old tracer).has(target) or mentions(self, target))
     }
 

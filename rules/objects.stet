@@ -175,8 +175,30 @@ spec fn Objects.has_moved(self, reached: BitSet, before: Objects<V>) -> Bool {
     }
 }
 
-// A tracer has been given this object, and hasn't visited it yet.
-pub spec fn Tracer.has(self, target: Object) -> Bool { @pending.has(target) }
+// Giving a tracer this object would add nothing, since it isn't live or has been given already.
+pub spec fn Tracer.has(self, target: Object) -> Bool {
+  not is_in(@entries, target) or @work.pending.has(target) or @work.checked.has(target.index)
+}
+
+// A tracer is for the same heap as before, and has lost nothing. Each object that it has checked
+// since then is pending.
+pub spec fn Tracer.follows(self, before: Tracer) -> Bool {
+  @entries == before.entries and every target: Object {
+    if is_in(@entries, target) {
+      is_new = @work.checked.has(target.index) and not before.work.checked.has(target.index)
+      if is_new or before.work.pending.has(target) { @work.pending.has(target) }
+    }
+  }
+}
+
+// Each live object that `keep` would skip has been reached, or is pending.
+spec fn Worklist.skips_only(self, entries: [Entry], reached: BitSet) -> Bool {
+  every object: Object {
+    if is_in(entries, object) and @checked.has(object.index) {
+      reached.has(object.index) or @pending.has(object)
+    }
+  }
+}
 
 // A claim can't make a call that edits its argument, so this makes it on a copy. To a proof, the
 // result is none if that call doesn't return.
@@ -191,7 +213,7 @@ pub spec fn refers_to<V: Traced>(value: V, target: Object) -> Bool {
   opaque
 
   every tracer: Tracer {
-    if after_tracing(value, tracer) is some(after) { after.pending.has(target) }
+    if after_tracing(value, tracer) is some(after) { after.has(target) }
   }
 }
 
@@ -200,8 +222,8 @@ pub spec fn is_traced_plainly<V: Traced>() -> Bool {
   every value: V {
     every tracer: Tracer {
       if after_tracing(value, tracer) is some(after) {
-        every target: Object {
-          after.pending.has(target) == (tracer.pending.has(target) or refers_to(value, target))
+        after.follows(tracer) and every target: Object {
+          after.has(target) == (tracer.has(target) or refers_to(value, target))
         }
       }
     }
