@@ -293,8 +293,10 @@ a property that's there, or that `set` never adds a second property with the sam
 objects are said to have the same names, it's only tested that names spelled alike count as the same.
 
 **Proved of `collect`:**
-- Every object that stays keeps its prototype, its properties, their values and their order, and every
-  handle's shape keeps its properties. Objects share a shape afterward exactly when they did before.
+- Every object that stays keeps its prototype, its properties, their values and their order. Objects
+  share a shape afterward exactly when they did before.
+- It releases just the handles whose owners it collects. Every other handle keeps its owner, and its
+  shape keeps its properties.
 - The objects that stay are just those that the roots lead to, through prototypes and through values
   as your `trace` reports them. That's on the condition that `trace` only calls `keep` for its value's
   objects, and `report_owned` with any sizes, as the ones above do.
@@ -306,8 +308,8 @@ objects are said to have the same names, it's only tested that names spelled ali
 
 **Proved of `collect_layout`:**
 - It drops no object and revives none. Every object keeps its prototype, its properties, their values and
-  their order, and every handle's shape keeps its properties. Objects share a shape afterward exactly
-  when they did before.
+  their order, and every handle keeps its owner and its shape's properties. Objects share a shape
+  afterward exactly when they did before.
 - The shapes that stay are just the empty one, those of objects and handles, and their ancestors. A name
   stays only if one of those shapes has it.
 - Each list is just as long as the longest surviving shape that uses it, with no spare slots.
@@ -318,6 +320,7 @@ objects are said to have the same names, it's only tested that names spelled ali
 - Making or changing one object changes no other object, and no handle's properties, though they share
   lists. Holding or releasing a shape changes no object and no other handle, and
   `report_growth` changes nothing but when a collection is due.
+- A new handle has the owner that it was given, which is live.
 - Every live object has one value for each of its properties, and `names` lists those in order.
   `shape_names` does the same for a handle.
 - `same_shape` and `has_shape` are true just when the names are the same and in the same order,
@@ -364,6 +367,7 @@ objects are said to have the same names, it's only tested that names spelled ali
   for each object.
 - What inherited reads remember counts in `layout_bytes` and makes a collection due, which leaves no
   trace of it.
+- A handle keeps no owner alive, and is refused once its owner has been collected.
 - Each call refuses an object or a handle from a heap with another seed.
 - By the runtime's count, a collection leaves the same memory as if there had been no dead shapes,
   names or handles, or removed properties. `layout_bytes` is then within 1 KB of what a thousand shapes

@@ -56,7 +56,8 @@ fn Tracer.keep_once(edit self, object: Object) {
   hint.no_inline()
 
   if @work.checked.has(object.index) or not is_in(@entries, object) {
-    @work.references += 1
+    // No run gets near the limit, but the claims about `trace` need this to return for any tracer.
+    @work.references = @work.references.saturating_add(1)
   } else {
     @work.checked.add(object.index)
     @work.pending.push(object)

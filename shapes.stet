@@ -651,6 +651,7 @@ pub fn ObjectHeap.collect(edit self, roots: [V]) {
   @settle_all()
   visited = @objects.collect(roots)
   release_orphans(edit @held, edit @owners, @objects)
+  prove @shares_shapes_as(old self)
   @collect_layout()
 
   // The next collection has to visit the roots and the handles again, as well as the survivors. It

@@ -118,13 +118,17 @@ spec fn ObjectHeap.keeps_properties(self, object: Object, before: ObjectHeap<V>)
 // The same handles are held as before, with the same owners, and each one's shape has the same
 // properties.
 pub spec fn ObjectHeap.keeps_handles(self, before: ObjectHeap<V>) -> Bool {
-  identical(@owners, before.owners) and every number: Int {
+  every number: Int {
     @held.has(number) == before.held.has(number)
+      and @owners.get(number) == before.owners.get(number)
       and if @held.has(number) {
         @tree.has_same(Int(@held[number]), before.tree, Int(before.held[number]))
       }
   }
 }
+
+// A handle hasn't been released, so the calls that take one accept it.
+pub spec fn ObjectHeap.holds(self, handle: ShapeHandle) -> Bool { @held.has(handle.number) }
 
 // A handle has an owner, which isn't live.
 spec fn is_orphan<V: Traced>(number: Int, owners: Map<Int, Object>, objects: Objects<V>) -> Bool {
