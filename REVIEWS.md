@@ -1,4 +1,5 @@
 # Reviews
+Bugs 1 and 2, and gaps 10 to 12, have been dealt with since these reviews. The other gaps remain.
 
 ## 2027-01-09, of 27fd3ab (layout collections)
 One bug was found, and it's about time. No wrong answer, lost data or unexpected panic was seen.
