@@ -235,6 +235,8 @@ proof fn settled_shapes_are_shared<V: Traced>(heap: ObjectHeap<V>, before: Objec
   } by {
     (first, second) = (heap.objects.shape_of(a), heap.objects.shape_of(b))
     prove heap.tree.has_same_keys(first, second) == heap.has_same_keys(a, heap, b)
+
+    // Each object has the names that it had, so the two compare as they did.
     prove heap.has_same_keys(a, before, a) and heap.has_same_keys(b, before, b)
     prove heap.has_same_keys(a, heap, b) == before.has_same_keys(a, before, b)
     tree.shape_is_unique(heap.tree, first, second)
