@@ -54,7 +54,8 @@ A collection is a full one (`collect`) or a layout one (`collect_layout`), unles
 21. A handle that has an owner holds its shape until it's released or a full collection drops that owner,
     and no longer. No collection releases any other handle, or changes any handle's properties.
 22. The memory that a collection needs for following references depends on the objects in the heap,
-    however often they, or collected ones, are referred to.
+    however often they, or collected ones, are referred to. It's at most a few words for each entry
+    in the table of objects.
 
 ## Other rules
 - The empty shape always survives, since every new object starts with it. So an empty heap still has

@@ -85,9 +85,9 @@ Reporting too much loses no data, but it can cost a lot. Too much from `trace` p
 collection, and lets that much garbage pile up: a text of 1 MB that's reported from 10,000 properties
 allows 10 GB. Too much growth has you collecting more often than you need to.
 
-Each `keep` adds to the wait too, as 16 bytes would, since the next collection has to repeat it. So to
-share a list of objects, put it in one object and share that. Then it's traced just once, as its
-object's own memory.
+The wait is also at least 16 bytes for each call of `keep`, since the next collection has to repeat them
+all. So to share a list of objects, put it in one object and share that. The list is then that object's
+own memory.
 
 Reports are optional, change only what `should_collect` says, and aren't part of `layout_bytes`. A
 negative size panics.
@@ -278,7 +278,8 @@ from it. `get_inherited`, `holder`, `is_above` and `set_prototype` may take a st
 chain, and `inherited_names` for each of their properties too.
 
 `collect` takes time in proportion to the objects, values, references and layout data in the heap. Its
-memory for following references depends only on the objects, however often they're referred to.
+memory for following references is a few words for each place in the table of objects, however often
+they're referred to. To keep to that, it may trace a root, or one object's values, a second time.
 `collect_layout` takes time in proportion to the objects, handles and layout data. It only touches the
 values of a wide object whose new shape was put off, and takes a step for each of those. Working out
 such shapes can leave more layout data than there was before, with either call.
@@ -392,7 +393,7 @@ takes about a second and 4 MB. It also times them on wide objects, and beside a 
 test/javascript.sh runs test/new_names.stet as JavaScript, which times calls in a heap that keeps gaining
 names.
 
-**Checked at run time,** with a panic: using a collected object or a handle that it owned, using an object or a handle from a
-heap with another seed, giving `new_object_with` the wrong number of values, reporting a negative size,
-and any index or count that isn't proved to fit. Ids and lengths have 32 bits, so that includes a
-name of 4 GiB, and about four billion objects, shapes or names at once.
+**Checked at run time,** with a panic: using a collected object or a handle that it owned, using an object
+or a handle from a heap with another seed, giving `new_object_with` the wrong number of values, reporting a
+negative size, and any index or count that isn't proved to fit. Ids and lengths have 32 bits, so that
+includes a name of 4 GiB, and about four billion objects, shapes or names at once.

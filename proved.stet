@@ -13,8 +13,12 @@ pub type Value =
 
 pub Value is Traced {
   fn trace(self, edit tracer: Tracer) {
-    claim tracer.follows(old tracer) and every target: Object {
-      tracer.has(target) == ((old tracer).has(target) or mentions(self, target))
+    claim tracer.only_grew(old tracer) and every target: Object {
+      if mentions(self, target) {
+        tracer.was_given(target)
+      } else {
+        not tracer.gained(old tracer, target)
+      }
     }
 
     match self {

@@ -763,8 +763,8 @@ pub fn ObjectHeap.report_growth(edit self, bytes: Int) {
 // `trace` spends on items that it neither keeps nor reports.
 //
 // Layout data counts, since a script can invent names without making any object. So do the handles
-// that have owners, since only a collection may release them. Memory that the
-// host's values own counts if it's given to `report_growth` and `Tracer.report_owned`.
+// that have owners, since a collection may release them. Memory that the host's values own counts
+// if it's given to `report_growth` and `Tracer.report_owned`.
 pub fn ObjectHeap.should_collect(self) -> Bool { @bytes() >= @collect_at_bytes }
 
 // Says whether the layout data has grown, since the last collection of either kind, by about as

@@ -175,26 +175,41 @@ spec fn Objects.has_moved(self, reached: BitSet, before: Objects<V>) -> Bool {
     }
 }
 
-// Giving a tracer this object would add nothing, since it isn't live or has been given already.
-pub spec fn Tracer.has(self, target: Object) -> Bool {
-  not is_in(@entries, target) or @work.pending.has(target) or @work.checked.has(target.index)
+// A tracer's checks leave out this object, since it isn't live or has been added already.
+spec fn Tracer.skips(self, target: Object) -> Bool {
+  @max_unchecked == 0 and @awaited.get(target.index) != target.generation
 }
 
-// A tracer is for the same heap as before, and has lost nothing. Each object that it has checked
-// since then is pending.
-pub spec fn Tracer.follows(self, before: Tracer) -> Bool {
-  @entries == before.entries and every target: Object {
-    if is_in(@entries, target) {
-      is_new = @work.checked.has(target.index) and not before.work.checked.has(target.index)
-      if is_new or before.work.pending.has(target) { @work.pending.has(target) }
+spec fn Tracer.has(self, target: Object) -> Bool { @pending.has(target) or @skips(target) }
+
+// An object that was pending or skipped still is, and one that has only now become skipped is
+// pending.
+spec fn Tracer.follows(self, before: Tracer, target: Object) -> Bool {
+  (if before.skips(target) { @skips(target) })
+    and if before.pending.has(target) or (@skips(target) and not before.skips(target)) {
+      @pending.has(target)
     }
-  }
 }
 
-// Each live object that `keep` would skip has been reached, or is pending.
-spec fn Worklist.skips_only(self, entries: [Entry], reached: BitSet) -> Bool {
+// A tracer has this object, unless it's full and may have lost it.
+pub spec fn Tracer.was_given(self, target: Object) -> Bool { @has(target) or @is_full() }
+
+// A tracer has an object that it didn't have before.
+pub spec fn Tracer.gained(self, before: Tracer, target: Object) -> Bool {
+  @has(target) and not before.has(target)
+}
+
+// Nothing has changed a tracer but calls of `keep` and `report_owned`.
+pub spec fn Tracer.only_grew(self, before: Tracer) -> Bool {
+  @max_unchecked == before.max_unchecked
+    and @pending.size >= before.pending.size
+    and every target: Object { @follows(before, target) }
+}
+
+// Each live object that a tracer skips has been reached, or is pending.
+spec fn Tracer.skips_only(self, entries: [Entry], reached: BitSet) -> Bool {
   every object: Object {
-    if is_in(entries, object) and @checked.has(object.index) {
+    if is_in(entries, object) and @skips(object) {
       reached.has(object.index) or @pending.has(object)
     }
   }
@@ -213,7 +228,7 @@ pub spec fn refers_to<V: Traced>(value: V, target: Object) -> Bool {
   opaque
 
   every tracer: Tracer {
-    if after_tracing(value, tracer) is some(after) { after.has(target) }
+    if after_tracing(value, tracer) is some(after) { after.was_given(target) }
   }
 }
 
@@ -222,8 +237,8 @@ pub spec fn is_traced_plainly<V: Traced>() -> Bool {
   every value: V {
     every tracer: Tracer {
       if after_tracing(value, tracer) is some(after) {
-        after.follows(tracer) and every target: Object {
-          after.has(target) == (tracer.has(target) or refers_to(value, target))
+        after.only_grew(tracer) and every target: Object {
+          if after.gained(tracer, target) { refers_to(value, target) }
         }
       }
     }

@@ -89,3 +89,48 @@ test "references to many collected objects take no memory, and hide no live one"
     expect heap.stats().objects == width
   })
 }
+
+// It reports a size and refers to one object, through each of the helpers below.
+data Link { target: Object }
+
+// The compiler would refuse these if a tracer held a borrow, as one of theirs might end up in it.
+fn trace_next(edit tracer: Tracer, edit stack: List<read Link>) {
+  if stack.pop() is some(link) { tracer.keep(link.target) }
+}
+
+fn report_words(edit tracer: Tracer, take words: List<Str>) { tracer.report_owned(words.size) }
+
+Link is Traced {
+  fn trace(self, edit tracer: Tracer) {
+    links: List<Link> = [self]
+    var stack = List<read Link>()
+    for link in links { stack.push(link) }
+    trace_next(edit tracer, edit stack)
+    text = "{links.size} link"
+    report_words(edit tracer, text.words().list())
+  }
+}
+
+test "a host's trace may pass its own borrows along with the tracer" {
+  var heap = ObjectHeap<Link>.new(1)
+  target = heap.new_object()
+  heap.collect([Link { target }])
+  expect heap.is_live(target)
+}
+
+// The repeats fill the tracer at each point in a value, and in the one before it.
+test "no object is lost behind any number of repeats" {
+  var heap = ObjectHeap<Value>.new(1)
+  [repeated, hidden, later] =
+    List.filled_by(3, _ => heap.new_object()) else panic("there are three")
+  list = Frozen.of(List.filled(each(0..12), repeated) + [hidden])
+  var roots: List<Value> = [:repeats(list, 1), :object(later)]
+  if each(false, true) {
+    holder = heap.new_object()
+    for n, value in roots { heap.set(holder, "{n}", value) }
+    roots = [:object(holder)]
+  }
+
+  heap.collect(roots)
+  expect heap.is_live(hidden) and heap.is_live(later)
+}

@@ -99,7 +99,7 @@ test "what a value owns counts however many references the collection follows" {
   for n in 0..2000 { heap.set(root, "{n}", :object(heap.new_object())) }
   heap.set(root, "buffer", :buffer(50_000_000))
 
-  // This is traced after the buffer, and adds no object.
+  // So many repeats have the object's values traced twice, and the buffer still counts once.
   repeats = each(0, 100_000)
   if repeats > 0 {
     heap.set(root, "repeats", :array(List.filled(repeats, root)))
