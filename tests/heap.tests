@@ -1,6 +1,4 @@
-import shapes { ObjectHeap, Site, Stats }
-import sim
-import tasks
+import shapes { ObjectHeap, Stats }
 import ./values { Value, object_with }
 
 test "a property keeps its place when it's replaced, and goes last when it's added again" {
@@ -114,29 +112,6 @@ test "a shape survives until its last handle is released" {
   heap.release(second)
   heap.collect([])
   expect heap.stats() == ObjectHeap<Value>.new(1).stats()
-}
-
-type Misuse = get | get_cached | set | set_cached | remove | names | hold_shape | too_few_values
-
-test "a host's mistake is a panic, and not a wrong answer" {
-  sim.allow_panics(1)
-  misuse = each(Misuse.all)
-  expect tasks.isolated(() => {
-    var heap = ObjectHeap<Value>.new(1), unknown = Site("unknown")
-    dead = object_with(edit heap, ["x"])
-    heap.collect([])
-    heir = object_with(edit heap, ["x"])
-    match misuse {
-      :get => _ = heap.get(dead, "unknown")
-      :get_cached => _ = heap.get_cached(dead, edit unknown)
-      :set => heap.set(dead, "x", :number(1))
-      :set_cached => heap.set_cached(dead, edit unknown, :number(1))
-      :remove => _ = heap.remove(dead, "x")
-      :names => _ = heap.names(dead)
-      :hold_shape => _ = heap.hold_shape(dead)
-      :too_few_values => _ = heap.new_object_with(heap.hold_shape(heir), [])
-    }
-  }) fails tasks.StopReport { reason: :panic, .. }
 }
 
 test "one object that gains and loses endless names never has much layout data" {

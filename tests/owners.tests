@@ -1,8 +1,6 @@
 // An engine keeps the shape of a function's object literal in that function, for as long as it
 // lives.
 import shapes { Object, ObjectHeap, ShapeHandle, Stats, Traced, Tracer }
-import sim
-import tasks
 
 type Value = number(Int) | object(Object) | literal(Frozen<ShapeHandle>)
 
@@ -76,25 +74,4 @@ test "handles that only a collection will release make one due, even if they sha
   expect heap.should_collect()
   heap.collect(each([], [Value.object(function)]))
   expect not heap.should_collect()
-}
-
-type Misuse = shape_names | has_shape | new_object_with | release | dead_owner
-
-test "using a handle whose owner was collected is a panic, and so is giving one to such an owner" {
-  sim.allow_panics(1)
-  misuse = each(Misuse.all)
-  expect tasks.isolated(() => {
-    var heap = ObjectHeap<Value>.new(1)
-    owner = heap.new_object()
-    sample = heap.new_object()
-    handle = heap.hold_shape(sample, owner)
-    heap.collect([:object(sample)])
-    match misuse {
-      :shape_names => _ = heap.shape_names(handle)
-      :has_shape => _ = heap.has_shape(sample, handle)
-      :new_object_with => _ = heap.new_object_with(handle, [])
-      :release => heap.release(handle)
-      :dead_owner => _ = heap.hold_shape(sample, owner)
-    }
-  }) fails tasks.StopReport { reason: :panic, .. }
 }

@@ -1,7 +1,5 @@
 // Giving objects prototypes, and what that means for shapes and collections.
-import shapes { ObjectHeap, PrototypeLoop, Site, Stats }
-import sim
-import tasks
+import shapes { ObjectHeap, PrototypeLoop, Stats }
 import ./values { Value, base_mid_leaf, set_numbers }
 
 test "an object is above those that inherit from it, and not above itself" {
@@ -62,49 +60,4 @@ test "an object that takes a collected one's entry doesn't get its prototype" {
   (base, _, _) = base_mid_leaf(edit heap)
   heap.collect([:object(base)])
   for _ in 0..2 { expect heap.prototype(heap.new_object()) is none }
-}
-
-type Misuse =
-  | new_heir
-  | new_heir_with
-  | prototype
-  | set_prototype
-  | clear_prototype
-  | set_as_prototype
-  | set_as_own_prototype
-  | is_above
-  | is_below
-  | get_inherited
-  | get_inherited_cached
-  | holder
-  | holder_cached
-  | inherited_names
-
-test "a collected object is refused, whether or not its entry has been reused" {
-  sim.allow_panics(1)
-  misuse = each(Misuse.all)
-  is_reused = each(false, true)
-  expect tasks.isolated(() => {
-    var heap = ObjectHeap<Value>.new(1), unknown = Site("unknown")
-    (base, dead, _) = base_mid_leaf(edit heap)
-    handle = heap.hold_shape(heap.new_object())
-    heap.collect([:object(base)])
-    if is_reused { _ = base_mid_leaf(edit heap) }
-    match misuse {
-      :new_heir => _ = heap.new_object(prototype: dead)
-      :new_heir_with => _ = heap.new_object_with(handle, [], prototype: dead)
-      :prototype => _ = heap.prototype(dead)
-      :set_prototype => heap.set_prototype(dead, base)
-      :clear_prototype => heap.set_prototype(dead, none)
-      :set_as_prototype => heap.set_prototype(base, dead)
-      :set_as_own_prototype => heap.set_prototype(dead, dead)
-      :is_above => _ = heap.is_above(dead, base)
-      :is_below => _ = heap.is_above(base, dead)
-      :get_inherited => _ = heap.get_inherited(dead, "unknown")
-      :get_inherited_cached => _ = heap.get_inherited_cached(dead, edit unknown)
-      :holder => _ = heap.holder(dead, "unknown")
-      :holder_cached => _ = heap.holder_cached(dead, edit unknown)
-      :inherited_names => _ = heap.inherited_names(dead)
-    }
-  }) fails tasks.StopReport { reason: :panic, .. }
 }

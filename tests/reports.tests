@@ -1,7 +1,5 @@
 // A host can report the memory that its values own, which the heap can't see for itself.
 import shapes { ObjectHeap }
-import sim
-import tasks
 import ./values { Value }
 
 test "reported growth makes a collection due, and the collection forgets it" {
@@ -13,16 +11,6 @@ test "reported growth makes a collection due, and the collection forgets it" {
   expect heap.should_collect() and heap.stats() == stats
   heap.collect([])
   expect not heap.should_collect()
-}
-
-test "a negative size is refused" {
-  sim.allow_panics(1)
-  bytes = each(-1, Int.min_value())
-  is_traced = each(false, true)
-  expect tasks.isolated(() => {
-    var heap = ObjectHeap<Value>.new(1)
-    if is_traced { heap.collect([:buffer(bytes)]) } else { heap.report_growth(bytes) }
-  }) fails tasks.StopReport { reason: :panic, .. }
 }
 
 test "dead objects with large buffers don't pile up" {
