@@ -2,7 +2,7 @@
 // steps that the code runs.
 import runtime
 import shapes { Object, ObjectHeap, Site }
-import ./values { Value }
+import ./helpers { Value }
 
 const length = 20_000
 

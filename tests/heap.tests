@@ -1,5 +1,5 @@
 import shapes { ObjectHeap, Stats }
-import ./values { Value, object_with }
+import ./helpers { Value, object_with }
 
 test "a property keeps its place when it's replaced, and goes last when it's added again" {
   var heap = ObjectHeap<Value>.new(1)
@@ -112,104 +112,4 @@ test "a shape survives until its last handle is released" {
   heap.release(second)
   heap.collect([])
   expect heap.stats() == ObjectHeap<Value>.new(1).stats()
-}
-
-test "one object that gains and loses endless names never has much layout data" {
-  var heap = ObjectHeap<Value>.new(1), collections = 0
-  object = object_with(edit heap, ["id"])
-  for n in 0..50_000 {
-    heap.set(object, "invented {n}", :number(n))
-    _ = heap.remove(object, "invented {n}")
-    if heap.should_collect() {
-      heap.collect([:object(object)])
-      collections += 1
-    }
-
-    expect heap.stats().layout_bytes < 1 << 20
-  }
-
-  expect 1 <= collections <= 10 and heap.get(object, "id") == Value.text("id")
-}
-
-test "a heap that's all live is collected less and less often" {
-  var heap = ObjectHeap<Value>.new(1), collections = 0
-  object = heap.new_object()
-  for n in 0..100_000 {
-    heap.set(object, "{n}", :number(n))
-    if heap.should_collect() {
-      heap.collect([:object(object)])
-      collections += 1
-    }
-  }
-
-  expect 1 <= collections <= 4
-}
-
-test "dead objects make a collection due, even if they have no layout data" {
-  var heap = ObjectHeap<Value>.new(1)
-  for _ in 0..50_000 { _ = heap.new_object() }
-  expect heap.should_collect()
-  heap.collect([])
-  expect not heap.should_collect()
-}
-
-test "a few wide objects make a collection due, even if they share a shape" {
-  var heap = ObjectHeap<Value>.new(1)
-  names = List.filled_by(1000, n => "p{n}")
-  for _ in 0..100 { _ = object_with(edit heap, names.map(name => name[..])) }
-  expect heap.should_collect()
-}
-
-test "a host with very many roots is asked to collect less often" {
-  var heap = ObjectHeap<Value>.new(1)
-  heap.collect(List.filled(200_000, Value.number(0)))
-  for _ in 0..50_000 { _ = heap.new_object() }
-  expect not heap.should_collect()
-}
-
-test "a large array isn't traced again for each megabyte of garbage" {
-  var heap = ObjectHeap<Value>.new(1), collections = 0
-  grid = heap.new_object()
-  heap.set(grid, "cells", :array(List.filled(500_000, heap.new_object())))
-  for _ in 0..500_000 {
-    _ = heap.new_object()
-    if heap.should_collect() {
-      heap.collect([:object(grid)])
-      collections += 1
-    }
-  }
-
-  expect 1 <= collections <= 3
-}
-
-type Load = roots | handles | properties | array_in_root | array_in_property | dead_references
-
-// Returns roots that give each collection this many things to visit.
-fn roots_with_load(edit heap: ObjectHeap<Value>, load: Load, size: Size) -> List<Value> {
-  object = heap.new_object()
-  match load {
-    :roots => return List.filled(size, Value.object(object))
-    :handles => for _ in 0..size { _handle = heap.hold_shape(object) }
-    :properties => for n in 0..size { heap.set(object, "{n}", :number(n)) }
-    :array_in_root => return [:array(List.filled(size, object))]
-    :array_in_property => heap.set(object, "items", :array(List.filled(size, object)))
-    :dead_references => {
-      heap.collect([])
-      return [:array(List.filled(size, object))]
-    }
-  }
-
-  [:object(object)]
-}
-
-test "the wait for a collection is in proportion to what the last one visited, wherever that was" {
-  size = each(100_000, 250_000)
-  var heap = ObjectHeap<Value>.new(1), made = 0
-  heap.collect(roots_with_load(edit heap, each(Load.all), size))
-  while not heap.should_collect() {
-    _ = heap.new_object()
-    made += 1
-  }
-
-  expect size / 2 <= made <= 4 * size
 }

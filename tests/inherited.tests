@@ -1,6 +1,6 @@
 // Reading and listing the properties that an object inherits.
 import shapes { Object, ObjectHeap, Site, Traced, Tracer }
-import ./values { Value, base_mid_leaf, set_numbers }
+import ./helpers { Value, base_mid_leaf, set_numbers }
 
 test "an inherited read finds the nearest object that has the name" {
   var heap = ObjectHeap<Value>.new(1)

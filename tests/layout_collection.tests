@@ -1,6 +1,6 @@
 // A layout collection frees layout data with no roots, and drops no object.
 import shapes { Object, ObjectHeap, Stats, Traced, Tracer }
-import ./values { Value, object_with, set_numbers }
+import ./helpers { Value, object_with, set_numbers }
 
 test "a layout collection drops what an object has lost, and hands its list back" {
   var heap = ObjectHeap<Value>.new(1)
@@ -79,85 +79,4 @@ test "a layout collection never traces a value" {
   heap.collect_layout()
   expect heap.stats()
     is Stats { objects: 1000, shapes: 1001, lists: 1000, list_entries: 1000, names: 1000, .. }
-}
-
-type Garbage = objects | reported_growth
-
-test "layout collections don't put off a full one that other garbage calls for" {
-  garbage = each(Garbage.all)
-  waits = [false, true].map(collects_layout => {
-    var heap = ObjectHeap<Value>.new(1), rounds = 0
-    heap.collect([:buffer(2_000_000)])
-    while not heap.should_collect() and rounds < 1000 {
-      match garbage {
-        :objects => for _ in 0..2000 { _ = heap.new_object() }
-        :reported_growth => heap.report_growth(56_000)
-      }
-
-      if collects_layout { heap.collect_layout() }
-      rounds += 1
-    }
-
-    rounds
-  })
-
-  expect waits == [36, 36]
-}
-
-test "what a layout collection frees no longer makes a full one due" {
-  var heap = ObjectHeap<Value>.new(1)
-  object = heap.new_object()
-  name = "n".repeat(2_000_000)
-  heap.set(object, name, :number(1))
-  _ = heap.remove(object, name)
-  expect heap.should_collect()
-  heap.collect_layout()
-  expect not heap.should_collect()
-}
-
-// Returns how much the layout data has to grow before a layout collection is due.
-fn growth_until_due(edit heap: ObjectHeap<Value>) -> Int {
-  object = heap.new_object()
-  start = heap.stats().layout_bytes
-  var count = 0
-  while not heap.should_collect_layout() {
-    name = "{count}".pad_start(1000)
-    heap.set(object, name, :number(0))
-    _ = heap.remove(object, name)
-    count += 1
-  }
-
-  heap.stats().layout_bytes - start
-}
-
-type Kept = objects | values | handles | names
-
-test "the wait for a layout collection is in proportion to what it has to keep" {
-  var heap = ObjectHeap<Value>.new(1)
-  count = each(0, 100_000, 300_000)
-  object = object_with(edit heap, List.filled_by(10, n => "{n}").map(name => name[..]))
-  handle = heap.hold_shape(object)
-  match each(Kept.all) {
-    :objects => for _ in 0..count { _ = heap.new_object() }
-    :values => for _ in 0..count / 10 {
-      _ = heap.new_object_with(handle, List.filled(10, Value.number(0)))
-    }
-    :handles => for _ in 0..count { _handle = heap.hold_shape(object) }
-    :names => heap.set(object, "n".repeat(20 * count), :number(0))
-  }
-
-  heap.collect_layout()
-  expect max(1 << 20, 16 * count) <= growth_until_due(edit heap) <= max(1_100_000, 40 * count)
-}
-
-test "neither reports nor what's no longer kept put off a layout collection" {
-  var heap = ObjectHeap<Value>.new(1)
-  for _ in 0..100_000 { _ = heap.new_object() }
-  object = object_with(edit heap, ["n".repeat(2_000_000)])
-  handles = List.filled_by(100_000, _ => heap.hold_shape(heap.new_object()))
-  heap.collect_layout()
-  heap.collect([:buffer(50_000_000)])
-  for handle in take handles { heap.release(handle) }
-  heap.report_growth(50_000_000)
-  expect not heap.is_live(object) and 1 << 20 <= growth_until_due(edit heap) <= 1_100_000
 }

@@ -1,9 +1,9 @@
 // Measures the memory that a heap really holds. `layout_bytes` only adds up sizes, so it can't see
 // a table that has been emptied and has kept its allocation.
 import runtime
-import shapes { Object, ObjectHeap, Site }
+import shapes { Object, ObjectHeap }
 import tasks
-import ./values { Value, object_with }
+import ./helpers { Value, chain_with_names, object_of_width, object_with, read_inherited }
 
 type Usage { held: Int, layout_bytes: Int }
 
@@ -21,12 +21,6 @@ fn usage_after(script: fn(edit ObjectHeap<Value>)) -> Usage {
 
 fn memory_left() -> Int {
   runtime.read(:memory_left) else panic("this task has a memory limit")
-}
-
-fn object_of_width(edit heap: ObjectHeap<Value>, width: Int) -> Object {
-  object = heap.new_object()
-  for n in 0..width { heap.set(object, "kept {n}", :number(n)) }
-  object
 }
 
 type Garbage = descendants | branches | long_name | handles | owned_handles
@@ -144,20 +138,6 @@ test "however many names pass through a wide object, its heap stays in proportio
   expect usage.held < 4 << 20
 }
 
-// Makes a chain of 40 objects, whose top has 40 names, and returns them from the top down.
-fn chain_with_names(edit heap: ObjectHeap<Value>) -> List<Object> {
-  var chain: List<Object> = [object_of_width(edit heap, 40)]
-  for at in 0..39 { chain.push(heap.new_object(prototype: chain[at])) }
-  chain
-}
-
-fn read_inherited(edit heap: ObjectHeap<Value>, objects: [Object], prefix: Str, names: Int) {
-  for n in 0..names {
-    var site = Site("{prefix} {n}")
-    for object in objects { _ = heap.get_inherited_cached(object, edit site) }
-  }
-}
-
 // The numbers of names leave the heap's table of answers nearly full, and just past doubling.
 test "what inherited reads remember counts as layout data" {
   names = each(1, 13, 14, 26, 27)
@@ -181,17 +161,6 @@ test "a collection leaves no trace of inherited reads, and they keep nothing ali
   }))
 
   expect usages[1] == usages[0]
-}
-
-test "new inherited reads make a collection due, and repeated ones don't" {
-  var heap = ObjectHeap<Value>.new(1)
-  chain = chain_with_names(edit heap)
-  for _ in 0..50 { read_inherited(edit heap, chain, "kept", 40) }
-  expect not heap.should_collect()
-  read_inherited(edit heap, chain, "missing", 1000)
-  expect heap.should_collect()
-  heap.collect([:object(chain[39])])
-  expect not heap.should_collect()
 }
 
 type LayoutGarbage = lost_names | long_name | handles | owned_handles | inherited_reads

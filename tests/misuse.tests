@@ -3,7 +3,7 @@
 import shapes { Object, ObjectHeap, ShapeHandle, Site }
 import sim
 import tasks
-import ./values { Value, object_with }
+import ./helpers { Value, object_with }
 
 // Each way of giving the heap an object.
 type ObjectCall =

@@ -2,7 +2,7 @@
 // values. The model has no shapes, and works out which should survive from the spec's words.
 import random
 import shapes { Object, ObjectHeap, PrototypeLoop, ShapeHandle, Site, Stats }
-import ./values { Value, object_with }
+import ./helpers { Value, object_with }
 
 // A step picks objects from those that are live, and names from a small alphabet.
 data Pick { object: u8, name: u8, is_cached: Bool }

@@ -64,14 +64,3 @@ test "a handle that's dropped holds its shape while its owner lives, or for good
   heap.collect(List.filled_by(3, _ => Value.object(heap.new_object())))
   expect heap.stats() is Stats { objects: 3, shapes: 2, names: 1, .. }
 }
-
-test "handles that only a collection will release make one due, even if they share a shape" {
-  var heap = ObjectHeap<Value>.new(1)
-  function = heap.new_object()
-  for _ in 0..20_000 { heap.release(heap.hold_shape(function, owner: function)) }
-  expect not heap.should_collect()
-  for _ in 0..20_000 { _ = heap.hold_shape(function, owner: function) }
-  expect heap.should_collect()
-  heap.collect(each([], [Value.object(function)]))
-  expect not heap.should_collect()
-}

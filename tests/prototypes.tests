@@ -1,6 +1,6 @@
 // Giving objects prototypes, and what that means for shapes and collections.
 import shapes { ObjectHeap, PrototypeLoop, Stats }
-import ./values { Value, base_mid_leaf, set_numbers }
+import ./helpers { Value, base_mid_leaf, set_numbers }
 
 test "an object is above those that inherit from it, and not above itself" {
   var heap = ObjectHeap<Value>.new(1)

@@ -1,6 +1,6 @@
 // A host can't tell that properties have been removed from a wide object, except that they're gone.
 import shapes { ObjectHeap, Site, Stats }
-import ./values { Value }
+import ./helpers { Value }
 
 test "a wide object that has lost properties has the shape of one that never had them" {
   var heap = ObjectHeap<Value>.new(1), k500 = Site("k500"), k501 = Site("k501")

@@ -1,5 +1,5 @@
 import shapes { ObjectHeap, Site }
-import ./values { Value, object_with }
+import ./helpers { Value, object_with }
 
 test "a site isn't fooled when a collection gives its shape's id to another" {
   var heap = ObjectHeap<Value>.new(1), y = Site("y")

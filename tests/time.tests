@@ -3,7 +3,7 @@
 import random
 import runtime
 import shapes { Object, ObjectHeap, Site }
-import ./values { Value }
+import ./helpers { Value }
 
 type Move =
   | add

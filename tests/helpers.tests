@@ -1,5 +1,5 @@
-// The kind of value that these tests keep in their heaps.
-import shapes { Object, ObjectHeap, Traced, Tracer }
+// The kind of value that these tests keep in their heaps, and the helpers that they share.
+import shapes { Object, ObjectHeap, Site, Traced, Tracer }
 
 // A buffer stands for that many bytes, which its `trace` reports.
 pub type Value = number(Int) | text(Text) | object(Object) | array(List<Object>) | buffer(Int)
@@ -35,4 +35,24 @@ pub fn base_mid_leaf(edit heap: ObjectHeap<Value>) -> (Object, Object, Object) {
   leaf = heap.new_object(prototype: mid)
   set_numbers(edit heap, leaf, [("w", 4)])
   (base, mid, leaf)
+}
+
+pub fn object_of_width(edit heap: ObjectHeap<Value>, width: Int) -> Object {
+  object = heap.new_object()
+  for n in 0..width { heap.set(object, "kept {n}", :number(n)) }
+  object
+}
+
+// Makes a chain of 40 objects, whose top has 40 names, and returns them from the top down.
+pub fn chain_with_names(edit heap: ObjectHeap<Value>) -> List<Object> {
+  var chain: List<Object> = [object_of_width(edit heap, 40)]
+  for at in 0..39 { chain.push(heap.new_object(prototype: chain[at])) }
+  chain
+}
+
+pub fn read_inherited(edit heap: ObjectHeap<Value>, objects: [Object], prefix: Str, names: Int) {
+  for n in 0..names {
+    var site = Site("{prefix} {n}")
+    for object in objects { _ = heap.get_inherited_cached(object, edit site) }
+  }
 }
