@@ -1,27 +1,19 @@
 // Which calls may take longer on a long chain, or with many heirs. Like time.tests, these count the
 // steps that the code runs.
-import runtime
 import shapes { Object, ObjectHeap, Site }
-import ./helpers { Value }
+import ./helpers { Value, object_of_width, steps_for }
 
 const length = 20_000
 
 // This is far too few to walk the chain.
 const max_steps = 2000
 
-fn steps_for(work: fn()) -> Int {
-  start = runtime.read(:test_steps) else panic("this is a test")
-  work()
-  (runtime.read(:test_steps) else panic("this is a test")) - start
-}
-
 // Only the top has x. It's wide and has a draft, so x's slot can still move.
 type Chain { heap: ObjectHeap<Value>, top: Object, bottom: Object }
 
 fn Chain.new() -> Chain {
   var heap = ObjectHeap<Value>.new(1)
-  top = heap.new_object()
-  for n in 0..40 { heap.set(top, "k{n}", :number(n)) }
+  top = object_of_width(edit heap, 40)
   heap.set(top, "x", :number(1))
   _ = heap.remove(top, "k0")
   var bottom = top

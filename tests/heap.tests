@@ -1,5 +1,5 @@
 import shapes { ObjectHeap, Stats }
-import ./helpers { Value, object_with }
+import ./helpers { Value, object_of_width, object_with }
 
 test "a property keeps its place when it's replaced, and goes last when it's added again" {
   var heap = ObjectHeap<Value>.new(1)
@@ -45,23 +45,23 @@ test "invented names leave nothing behind, even when the last of them survives" 
 // The model's objects have at most 60 properties, and finding one by name isn't proved.
 test "wide objects find each property, and no other, after their lists are trimmed" (seed: u64) {
   var heap = ObjectHeap<Value>.new(seed)
-  names = List.filled_by(400, n => "p{n}")
+  names = List.filled_by(400, n => "k{n}")
   _ = object_with(edit heap, names.reversed().map(name => name[..]))
   widths = [9, 100, 300, 400]
-  objects = widths.map(width => object_with(edit heap, names[..width].map(name => name[..])))
+  objects = widths.map(width => object_of_width(edit heap, width))
   heap.collect(objects[..3].map(object => Value.object(object)))
   expect heap.stats() is Stats { shapes: 301, lists: 1, list_entries: 300, names: 300, .. }
   for at, object in objects[..3] {
     for slot, name in names {
-      expect heap.get(object, name) == if slot < widths[at] { some(Value.text(name)) } else { none }
+      expect heap.get(object, name)
+        == if slot < widths[at] { some(Value.number(slot)) } else { none }
     }
   }
 }
 
 test "a branch from a wide shape finds each of its properties, and none from the other branch" {
   var heap = ObjectHeap<Value>.new(1)
-  trunk = List.filled_by(300, n => "p{n}")
-  _ = object_with(edit heap, trunk.map(name => name[..]))
+  trunk = heap.names(object_of_width(edit heap, 300))
 
   // The first new name copies the list, and a hundred move it to a larger block.
   names = trunk[..each(7, 8, 9, 100, 299)] + List.filled_by(each(1, 2, 100), n => "new{n}")

@@ -1,6 +1,6 @@
 // Reading and listing the properties that an object inherits.
 import shapes { Object, ObjectHeap, Site, Traced, Tracer }
-import ./helpers { Value, base_mid_leaf, set_numbers }
+import ./helpers { Value, add_numbered, base_mid_leaf, set_numbers }
 
 test "an inherited read finds the nearest object that has the name" {
   var heap = ObjectHeap<Value>.new(1)
@@ -62,7 +62,7 @@ test "a site follows each change to a chain" {
   heap.set_prototype(mid, none)
   x.expect_twice(edit heap, none)
 
-  for n in 0..1000 { heap.set(mid, "k{n}", :number(n)) }
+  add_numbered(edit heap, mid, 0, 1000)
   heap.set(mid, "x", :number(8))
   x.expect_twice(edit heap, 8)
   _ = heap.remove(mid, "k0")

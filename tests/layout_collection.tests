@@ -1,6 +1,6 @@
 // A layout collection frees layout data with no roots, and drops no object.
 import shapes { Object, ObjectHeap, Stats, Traced, Tracer }
-import ./helpers { Value, object_with, set_numbers }
+import ./helpers { Value, add_numbered, object_of_width, object_with, set_numbers }
 
 test "a layout collection drops what an object has lost, and hands its list back" {
   var heap = ObjectHeap<Value>.new(1)
@@ -48,8 +48,7 @@ test "a held shape survives layout collections until it's released" {
 
 test "a layout collection gives a wide object that has lost a property its real shape" {
   var heap = ObjectHeap<Value>.new(1)
-  d = heap.new_object()
-  for n in 0..100 { heap.set(d, "k{n}", :number(n)) }
+  d = object_of_width(edit heap, 100)
   _ = heap.remove(d, "k0")
   heap.collect_layout()
   expect heap.stats() is Stats { shapes: 100, lists: 1, list_entries: 99, names: 99, .. }
@@ -57,7 +56,7 @@ test "a layout collection gives a wide object that has lost a property its real 
   for n in 1..100 { expect heap.get(d, "k{n}") == Value.number(n) }
 
   twin = heap.new_object()
-  for n in 1..100 { heap.set(twin, "k{n}", :number(n)) }
+  add_numbered(edit heap, twin, 1, 100)
   expect heap.same_shape(d, twin)
   heap.collect_layout()
   expect heap.stats() is Stats { shapes: 100, lists: 1, list_entries: 99, names: 99, .. }

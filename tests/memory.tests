@@ -3,7 +3,9 @@
 import runtime
 import shapes { Object, ObjectHeap }
 import tasks
-import ./helpers { Value, chain_with_names, object_of_width, object_with, read_inherited }
+import ./helpers {
+  Value, add_numbered, chain_with_names, object_of_width, object_with, read_inherited,
+}
 
 type Usage { held: Int, layout_bytes: Int }
 
@@ -99,7 +101,7 @@ test "a collection leaves no trace of the properties that an object has lost" {
   usages = [0, 300].map(lost => usage_after((edit heap) => {
     object = heap.new_object()
     for n in 0..lost { heap.set(object, "lost {n}", :number(n)) }
-    for n in 0..width { heap.set(object, "kept {n}", :number(n)) }
+    add_numbered(edit heap, object, 0, width)
     for n in 0..lost { _ = heap.remove(object, "lost {n}") }
     heap.collect([:object(object)])
   }))
@@ -114,8 +116,8 @@ test "what's held for a wide object's changes counts as layout data" {
     _ = object_of_width(edit heap, 40 + added)
     for _ in 0..100 {
       object = object_of_width(edit heap, 40)
-      if has_changes { _ = heap.remove(object, "kept 0") }
-      for n in 40..40 + added { heap.set(object, "kept {n}", :number(n)) }
+      if has_changes { _ = heap.remove(object, "k0") }
+      add_numbered(edit heap, object, 40, 40 + added)
     }
   }))
 
@@ -142,7 +144,7 @@ test "however many names pass through a wide object, its heap stays in proportio
 test "what inherited reads remember counts as layout data" {
   names = each(1, 13, 14, 26, 27)
   usages = [0, names].map(read => usage_after((edit heap) => {
-    read_inherited(edit heap, chain_with_names(edit heap), "kept", read)
+    read_inherited(edit heap, chain_with_names(edit heap), "k", read)
   }))
 
   held = usages[1].held - usages[0].held
@@ -151,7 +153,7 @@ test "what inherited reads remember counts as layout data" {
 }
 
 test "a collection leaves no trace of inherited reads, and they keep nothing alive" {
-  prefix = each("kept", "missing")
+  prefix = each("k", "missing")
   survivor = each(0, 20, 39)
   usages = [0, 40].map(read => usage_after((edit heap) => {
     chain = chain_with_names(edit heap)
@@ -204,7 +206,7 @@ test "a layout collection gives back all the memory of the layout data that it d
 test "a layout collection gives back what was held for a wide object's changes" {
   usages = [false, true].map(is_settled => usage_after((edit heap) => {
     object = object_of_width(edit heap, 500)
-    for n in 0..100 { _ = heap.remove(object, "kept {n}") }
+    for n in 0..100 { _ = heap.remove(object, "k{n}") }
     for n in 0..100 { heap.set(object, "new {n}", :number(n)) }
     if is_settled { heap.release(heap.hold_shape(object)) }
     heap.collect_layout()

@@ -1,6 +1,8 @@
 // When a collection of either kind is due.
 import shapes { ObjectHeap }
-import ./helpers { Value, chain_with_names, object_with, read_inherited }
+import ./helpers {
+  Value, add_numbered, chain_with_names, object_of_width, object_with, read_inherited,
+}
 
 // Returns how many empty objects it takes to make a collection due.
 fn objects_until_due(edit heap: ObjectHeap<Value>) -> Int {
@@ -56,8 +58,7 @@ test "dead objects make a collection due, even if they have no layout data" {
 
 test "a few wide objects make a collection due, even if they share a shape" {
   var heap = ObjectHeap<Value>.new(1)
-  names = List.filled_by(1000, n => "p{n}")
-  for _ in 0..100 { _ = object_with(edit heap, names.map(name => name[..])) }
+  for _ in 0..100 { _ = object_of_width(edit heap, 1000) }
   expect heap.should_collect()
 }
 
@@ -75,7 +76,7 @@ test "handles that only a collection will release make one due, even if they sha
 test "new inherited reads make a collection due, and repeated ones don't" {
   var heap = ObjectHeap<Value>.new(1)
   chain = chain_with_names(edit heap)
-  for _ in 0..50 { read_inherited(edit heap, chain, "kept", 40) }
+  for _ in 0..50 { read_inherited(edit heap, chain, "k", 40) }
   expect not heap.should_collect()
   read_inherited(edit heap, chain, "missing", 1000)
   expect heap.should_collect()
@@ -115,7 +116,7 @@ fn roots_with_load(edit heap: ObjectHeap<Value>, load: Load, size: Size) -> List
   match load {
     :roots => return List.filled(size, Value.object(object))
     :handles => for _ in 0..size { _handle = heap.hold_shape(object) }
-    :properties => for n in 0..size { heap.set(object, "{n}", :number(n)) }
+    :properties => add_numbered(edit heap, object, 0, size)
     :array_in_root => return [:array(List.filled(size, object))]
     :array_in_property => heap.set(object, "items", :array(List.filled(size, object)))
     :dead_references => {
@@ -319,7 +320,7 @@ type Kept = objects | values | handles | names
 test "the wait for a layout collection is in proportion to what it has to keep" {
   var heap = ObjectHeap<Value>.new(1)
   count = each(0, 100_000, 300_000)
-  object = object_with(edit heap, List.filled_by(10, n => "{n}").map(name => name[..]))
+  object = object_of_width(edit heap, 10)
   handle = heap.hold_shape(object)
   match each(Kept.all) {
     :objects => for _ in 0..count { _ = heap.new_object() }

@@ -1,11 +1,10 @@
 // A host can't tell that properties have been removed from a wide object, except that they're gone.
 import shapes { ObjectHeap, Site, Stats }
-import ./helpers { Value }
+import ./helpers { Value, object_of_width }
 
 test "a wide object that has lost properties has the shape of one that never had them" {
   var heap = ObjectHeap<Value>.new(1), k500 = Site("k500"), k501 = Site("k501")
-  a = heap.new_object()
-  for n in 0..1000 { heap.set(a, "k{n}", :number(n)) }
+  a = object_of_width(edit heap, 1000)
   before = heap.hold_shape(a)
   for name in ["k0", "k500"] { _ = heap.remove(a, name) }
   heap.set(a, "k0", :number(0))

@@ -1,9 +1,8 @@
 // The time for a call mustn't grow with the width of its object. These tests count the steps that
 // the code runs, collections included, so they give the same answer on any machine.
 import random
-import runtime
 import shapes { Object, ObjectHeap, Site }
-import ./helpers { Value }
+import ./helpers { Value, add_numbered, object_of_width, steps_for }
 
 type Move =
   | add
@@ -129,8 +128,6 @@ fn Host.make_move(edit self, move: Move, at: Int, fresh: Int) {
   }
 }
 
-fn steps_so_far() -> Int { runtime.read(:test_steps) else panic("this is a test") }
-
 // An object of 20 properties takes up to 6,000 steps for a move.
 const max_steps_per_move = 10_000
 const move_count = 20_000
@@ -138,12 +135,12 @@ const move_count = 20_000
 // Many objects of one shape take little layout data, so what's done for each can outweigh it.
 fn expect_quick(script: Script) {
   (objects, width) = each((1, 30_000), (16, 5000), (100, 2000))
-  var host = Host.new(script, objects, width)
-  start = steps_so_far()
+  var host = Host.new(script, objects, width), steps = 0
   for n in 0..move_count {
     round = n / objects
-    host.make_move(script.moves[round % script.moves.size], n % objects, width + round)
-    expect steps_so_far() - start <= max_steps_per_move * move_count
+    move = script.moves[round % script.moves.size]
+    steps += steps_for(() => host.make_move(move, n % objects, width + round))
+    expect steps <= max_steps_per_move * move_count
   }
 }
 
@@ -177,31 +174,27 @@ test "no number of handles makes a move slow" {
   )
 
   for _ in 0..each(0, 1_000_000) { _handle = host.heap.hold_shape(host.tables[0].object) }
-  start = steps_so_far()
-  for n in 0..move_count {
-    host.make_move(if n % 2 == 0 { :add } else { :remove_oldest }, 0, 20 + n)
-  }
-
-  expect steps_so_far() - start <= max_steps_per_move * move_count
+  expect steps_for(() => {
+    for n in 0..move_count {
+      host.make_move(if n % 2 == 0 { :add } else { :remove_oldest }, 0, 20 + n)
+    }
+  }) <= max_steps_per_move * move_count
 }
 
 test "an object that has become narrow is quick to list and compare, even before a collection" {
   var heap = ObjectHeap<Value>.new(1)
-  object = heap.new_object()
-  for n in 0..20_000 { heap.set(object, "{n}", :number(n)) }
-  for n in 3..20_000 { _ = heap.remove(object, "{n}") }
-  start = steps_so_far()
-  expect heap.names(object) == ["0", "1", "2"] and heap.same_shape(object, object)
-  expect heap.has_shape(object, heap.hold_shape(object))
-  expect steps_so_far() - start <= max_steps_per_move
+  object = object_of_width(edit heap, 20_000)
+  for n in 3..20_000 { _ = heap.remove(object, "k{n}") }
+  expect steps_for(() => {
+    expect heap.names(object) == ["k0", "k1", "k2"] and heap.same_shape(object, object)
+    expect heap.has_shape(object, heap.hold_shape(object))
+  }) <= max_steps_per_move
 }
 
 // Returns the steps for a layout collection, for each object and each 100 bytes of layout data.
 fn layout_steps_per_item(edit heap: ObjectHeap<Value>) -> Int {
   items = heap.stats().objects + heap.stats().layout_bytes.ceil_div(100)
-  start = steps_so_far()
-  heap.collect_layout()
-  (steps_so_far() - start) / items
+  steps_for(() => heap.collect_layout()) / items
 }
 
 type Contents = many_values | collected_objects | released_handles | branches | one_draft
@@ -212,7 +205,7 @@ test "a layout collection takes a bounded number of steps for each object and pi
   contents = each(Contents.all)
   match contents {
     :many_values => {
-      for n in 0..500 { heap.set(object, "{n}", :number(n)) }
+      add_numbered(edit heap, object, 0, 500)
       handle = heap.hold_shape(object)
       for _ in 0..500 {
         _ = heap.new_object_with(handle, List.filled(500, Value.number(0)))
@@ -228,8 +221,8 @@ test "a layout collection takes a bounded number of steps for each object and pi
     }
     :branches => for n in 0..20_000 { heap.set(heap.new_object(), "{n}", :number(n)) }
     :one_draft => {
-      for n in 0..20_000 { heap.set(object, "{n}", :number(n)) }
-      _ = heap.remove(object, "0")
+      add_numbered(edit heap, object, 0, 20_000)
+      _ = heap.remove(object, "k0")
     }
   }
 
