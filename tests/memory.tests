@@ -25,22 +25,36 @@ fn memory_left() -> Int {
   runtime.read(:memory_left) else panic("this task has a memory limit")
 }
 
-type Garbage = descendants | branches | long_name | handles | owned_handles
+// Some garbage is in use until its object is collected, so a layout collection has to keep it.
+table Garbage            | lasts_with_object: Bool {
+  descendants            | true
+  long_name              | true
+  owned_handles          | true
+  lost_names             | false
+  lost_long_name         | false
+  released_handles       | false
+  released_owned_handles | false
+  inherited_reads        | false
+}
 
 // This makes no new object, since the table of objects doesn't shrink.
-fn make_garbage(edit heap: ObjectHeap<Value>, doomed: Object, garbage: Garbage) {
+fn make_garbage(edit heap: ObjectHeap<Value>, object: Object, garbage: Garbage) {
   match garbage {
-    :descendants => for n in 0..2000 { heap.set(doomed, "invented {n}", :number(n)) }
-    :branches => for n in 0..2000 {
-      heap.set(doomed, "invented {n}", :number(n))
-      _ = heap.remove(doomed, "invented {n}")
+    :descendants | :lost_names => for n in 0..2000 {
+      heap.set(object, "invented {n}", :number(n))
+      if garbage is :lost_names { _ = heap.remove(object, "invented {n}") }
     }
-    :long_name => heap.set(doomed, "n".repeat(10_000), :text("v".repeat(10_000)))
-    :handles => {
-      handles = List.filled_by(2000, _ => heap.hold_shape(doomed))
+    :long_name | :lost_long_name => {
+      heap.set(object, "n".repeat(10_000), :text("v".repeat(10_000)))
+      if garbage is :lost_long_name { _ = heap.remove(object, "n".repeat(10_000)) }
+    }
+    :owned_handles => for _ in 0..2000 { _ = heap.hold_shape(object, owner: object) }
+    :released_handles | :released_owned_handles => {
+      owner = if garbage is :released_owned_handles { some(object) } else { none }
+      handles = List.filled_by(2000, _ => heap.hold_shape(object, owner))
       for handle in take handles { heap.release(handle) }
     }
-    :owned_handles => for _ in 0..2000 { _ = heap.hold_shape(doomed, owner: doomed) }
+    :inherited_reads => read_inherited(edit heap, [object], "missing", 2000)
   }
 }
 
@@ -165,38 +179,18 @@ test "a collection leaves no trace of inherited reads, and they keep nothing ali
   expect usages[1] == usages[0]
 }
 
-type LayoutGarbage = lost_names | long_name | handles | owned_handles | inherited_reads
-
-// None of this leaves any room among the values, which only a full collection gives back.
-fn make_layout_garbage(edit heap: ObjectHeap<Value>, object: Object, garbage: LayoutGarbage) {
-  match garbage {
-    :lost_names => for n in 0..2000 {
-      heap.set(object, "invented {n}", :number(n))
-      _ = heap.remove(object, "invented {n}")
-    }
-    :long_name => {
-      heap.set(object, "n".repeat(10_000), :number(0))
-      _ = heap.remove(object, "n".repeat(10_000))
-    }
-    :handles => make_garbage(edit heap, object, :handles)
-    :owned_handles => {
-      handles = List.filled_by(2000, _ => heap.hold_shape(object, owner: object))
-      for handle in take handles { heap.release(handle) }
-    }
-    :inherited_reads => read_inherited(edit heap, [object], "missing", 2000)
-  }
-}
-
 test "a layout collection gives back all the memory of the layout data that it drops" {
   width = each(0, 8, 9, 40)
-  garbage = each(LayoutGarbage.all)
+  garbage = each(Garbage.all.filter(kind => not kind.lasts_with_object))
   usages = [false, true].map(has_garbage => usage_after((edit heap) => {
     kept = object_of_width(edit heap, width)
     heir = heap.new_object(prototype: kept)
     _handle = heap.hold_shape(kept)
+
+    // Only a full collection gives back room among the values, so both heaps take this much.
     heap.set(heir, "temporary", :number(0))
     _ = heap.remove(heir, "temporary")
-    if has_garbage { make_layout_garbage(edit heap, heir, garbage) }
+    if has_garbage { make_garbage(edit heap, heir, garbage) }
     heap.collect_layout()
   }))
 
