@@ -64,3 +64,19 @@ test "a handle that's dropped holds its shape while its owner lives, or for good
   heap.collect(List.filled_by(3, _ => Value.object(heap.new_object())))
   expect heap.stats() is Stats { objects: 3, shapes: 2, names: 1, .. }
 }
+
+test "an owner that lives only as a prototype keeps its handle" {
+  var heap = ObjectHeap<Value>.new(1)
+  prototype = heap.new_object()
+  heir = heap.new_object(prototype)
+  sample = heap.new_object()
+  for name in ["x", "y"] { heap.set(sample, name, :number(0)) }
+  handle = heap.hold_shape(sample, owner: prototype)
+  heap.collect([:object(heir)])
+  expect heap.shape_names(handle) == ["x", "y"]
+  expect heap.stats() is Stats { objects: 2, shapes: 3, lists: 1, list_entries: 2, names: 2, .. }
+
+  heap.set_prototype(heir, none)
+  heap.collect([:object(heir)])
+  expect heap.stats() is Stats { objects: 1, shapes: 1, lists: 1, list_entries: 0, names: 0, .. }
+}

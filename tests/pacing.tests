@@ -135,6 +135,18 @@ test "the wait for a collection is in proportion to what the last one visited, w
   expect size / 2 <= objects_until_due(edit heap) <= 4 * size
 }
 
+// The million references fill the tracer, so their value is traced twice.
+test "each reference counts once toward the wait, and so does each link to a prototype" {
+  var heap = ObjectHeap<Value>.new(1)
+  prototype = heap.new_object()
+  heirs = List.filled_by(100_000, _ => heap.new_object(prototype))
+  heap.collect([:array(List.filled_by(1_000_000, n => heirs[n % heirs.size]))])
+  heap.report_growth(17_000_000)
+  expect not heap.should_collect()
+  heap.report_growth(1_000_000)
+  expect heap.should_collect()
+}
+
 // These are about the memory that a host reports, which the heap can't see for itself.
 
 test "reported growth makes a collection due, and the collection forgets it" {
@@ -345,4 +357,42 @@ test "neither reports nor what's no longer kept put off a layout collection" {
   for handle in take handles { heap.release(handle) }
   heap.report_growth(50_000_000)
   expect not heap.is_live(object) and 1 << 20 <= growth_until_due(edit heap) <= 1_100_000
+}
+
+test "a full collection starts the wait for both kinds again" {
+  var heap = ObjectHeap<Value>.new(1)
+  object = object_with(edit heap, ["a".repeat(2_000_000)])
+  expect heap.should_collect() and heap.should_collect_layout()
+  heap.collect([:object(object)])
+  expect not heap.should_collect() and not heap.should_collect_layout()
+  heap.set(object, "b".repeat(1_500_000), :number(0))
+  expect not heap.should_collect() and not heap.should_collect_layout()
+  heap.set(object, "c".repeat(1_500_000), :number(0))
+  expect heap.should_collect() and heap.should_collect_layout()
+}
+
+test "what inherited reads remember makes a layout collection due" {
+  var heap = ObjectHeap<Value>.new(1)
+  class = object_of_width(edit heap, 1000)
+  heirs = List.filled_by(30, _ => heap.new_object(prototype: heap.new_object(prototype: class)))
+  heap.collect_layout()
+  for heir in heirs[..10] { read_inherited(edit heap, [heir], "k", 1000) }
+  expect not heap.should_collect_layout()
+  for heir in heirs[10..] { read_inherited(edit heap, [heir], "k", 1000) }
+  expect heap.should_collect_layout()
+}
+
+// The first object has made every name and shape, so only drafts can add to the layout data.
+test "what's held for wide objects' changes makes a layout collection due" {
+  var heap = ObjectHeap<Value>.new(1)
+  _ = object_of_width(edit heap, 1100)
+  heap.collect_layout()
+  loses_one = each(false, true)
+  for _ in 0..100 {
+    object = object_of_width(edit heap, 40)
+    if loses_one { _ = heap.remove(object, "k0") }
+    add_numbered(edit heap, object, 40, 1100)
+  }
+
+  expect heap.should_collect_layout() == loses_one
 }

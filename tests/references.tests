@@ -134,3 +134,18 @@ test "no object is lost behind any number of repeats" {
   heap.collect(roots)
   expect heap.is_live(hidden) and heap.is_live(later)
 }
+
+test "an object behind many repeats keeps its prototype, and what that refers to" {
+  var heap = ObjectHeap<Value>.new(1)
+  [a, b, c, d, e] = List.filled_by(5, _ => heap.new_object()) else panic("there are five")
+  heap.set_prototype(b, c)
+  heap.set(c, "next", :object(d))
+  var root = Value.repeats(Frozen.of(List.filled(1000, a) + [b]), 1)
+  if each(false, true) {
+    heap.set(a, "all", root)
+    root = :object(a)
+  }
+
+  heap.collect([root])
+  expect [a, b, c, d].all(object => heap.is_live(object)) and not heap.is_live(e)
+}

@@ -39,3 +39,33 @@ test "a property that's been removed from a wide object keeps nothing alive" {
   expect heap.stats() is Stats { objects: 501, shapes: 501, .. }
   for n, target in targets { expect heap.is_live(target) == (n % 2 == 1) }
 }
+
+// Returns the counts of objects, shapes, lists, entries and names.
+fn counts(heap: ObjectHeap<Value>) -> List<Int> {
+  Stats { objects, shapes, lists, list_entries, names, .. } = heap.stats()
+  [objects, shapes, lists, list_entries, names]
+}
+
+test "holding a wide object's shape works it out, and the object can own that handle" {
+  var heap = ObjectHeap<Value>.new(1)
+  wide = object_of_width(edit heap, 100)
+  _ = heap.remove(wide, "k0")
+  expect counts(heap) == [1, 101, 1, 100, 100]
+  _handle = heap.hold_shape(wide, owner: wide)
+  expect counts(heap) == [1, 200, 2, 199, 100]
+
+  _ = heap.remove(wide, "k1")
+  heap.collect_layout()
+  expect counts(heap) == [1, 198, 2, 197, 99]
+  heap.collect([])
+  expect counts(heap) == [0, 1, 1, 0, 0]
+}
+
+test "working out wide objects' shapes can leave more layout data than there was" {
+  var heap = ObjectHeap<Value>.new(1)
+  objects = List.filled_by(3, _ => object_of_width(edit heap, 40))
+  for at, name in ["k0", "k20", "k39"] { _ = heap.remove(objects[at], name) }
+  expect counts(heap) == [3, 41, 1, 40, 40]
+  heap.collect_layout()
+  expect counts(heap) == [3, 98, 3, 117, 40]
+}
