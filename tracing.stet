@@ -1,48 +1,57 @@
 // Finds the objects that the roots lead to, and packs their values together on the way.
+//
+// The host's `trace` puts a value's references on a list of pending objects, and `Objects.collect`
+// visits those until none is left. Adding them unchecked is quickest, but repeats could make the
+// list any length. So it has a limit, and if it ever fills up, the tracer checks each reference for
+// the rest of that collection. The values that filled it may have lost some references, so they're
+// traced again.
 part of objects
 
 // The host's type of value, which has to tell the collector about each object that it refers to.
 pub trait Traced: Owned { trace(self, edit tracer: Tracer) }
 
 // It borrows nothing, since the compiler would then refuse some ways of writing `trace`.
-pub type Tracer {
-  pending: List<Object> = [],
-  // References go unchecked until this many are pending, which is quickest when few are repeats.
-  // Any more are lost, until `trace_again` starts the checks and makes this 0.
-  max_unchecked: Size,
-  // For the checks: each entry's generation, or an odd one if its object has been added since.
-  awaited: List<u32> = [],
-  references: Int = 0,
-  // Any number of reported sizes may be added up, so their total is wider than an Int.
-  owned_bytes: i128 = 0,
-}
+pub type Tracer { mode: Mode, pending: List<Object> = [], visited: Visited = Visited {} }
+
+type Mode =
+  // Every reference is added until this many are pending, and any more are lost.
+  | unchecked(Size)
+  // Only live objects are added, and each just once, so at most about two are pending for each
+  // entry. This has each entry's generation, or `already_added`.
+  | checked(List<u32>)
+
+// This is odd, so it's no object's generation.
+const already_added: u32 = 1
+
+// How many references a collection followed, and how much memory the values that it traced own. Any
+// number of reported sizes may be added up, so their total is wider than an Int.
+pub data Visited { references: Int = 0, owned_bytes: i128 = 0 }
 
 // Keeps an object alive through this collection. One that was already collected stays so.
 pub fn Tracer.keep(edit self, object: Object) {
   // No run gets near the limit, but the claims about `trace` need this to return for any tracer.
-  @references = @references.saturating_add(1)
-  if @pending.size >= @max_unchecked {
-    if @awaited.get(object.index) != object.generation { return }
-    @awaited[object.index] = last_generation
+  @visited.references = @visited.references.saturating_add(1)
+  match edit @mode {
+    :unchecked(limit) => if @pending.size >= limit { return }
+    :checked(awaited) => {
+      if awaited.get(object.index) != object.generation { return }
+      awaited[object.index] = already_added
+    }
   }
 
   @pending.push(object)
 }
-
-fn Tracer.is_full(self) -> Bool { 0 < @max_unchecked <= @pending.size }
 
 // Says that the value being traced owns this many bytes. The heap then has to grow by that much
 // more before `should_collect` is true again. Leave out memory that other values share, or it would
 // count once for each. A negative size causes a panic.
 pub fn Tracer.report_owned(edit self, bytes: Int) {
   require bytes >= 0
-  claim identical(self, Tracer { ..old self, owned_bytes: @owned_bytes })
+  claim identical(self, Tracer { ..old self, visited: @visited })
+  claim @visited.references == old @visited.references
 
-  @owned_bytes += bytes
+  @visited.owned_bytes += bytes
 }
-
-// How many references a collection followed, and how much memory the values that it traced own.
-pub data Visited { references: Int, owned_bytes: i128 }
 
 // Drops each object that the roots don't lead to, and packs the values of the rest together.
 internal fn Objects.collect(edit self, roots: [V]) -> ignorable Visited {
@@ -64,9 +73,9 @@ internal fn Objects.collect(edit self, roots: [V]) -> ignorable Visited {
   claim if is_traced_plainly<V>() { @keeps_just_reachable(roots, old self) }
 
   // Starting the checks takes a step for each entry, so it waits for as many references.
-  var tracer = Tracer { max_unchecked: @entries.size + 1 }
+  var tracer = Tracer { mode: :unchecked(@entries.size + 1) }
   var reached = BitSet.new(), old_values = @values.take()
-  trace_roots(roots, @entries, edit tracer)
+  tracer.trace_roots(roots, @entries)
   while tracer.pending.pop() is some(object) {
     invariant @has_moved(reached, old self)
     invariant if is_traced_plainly<V>() {
@@ -105,18 +114,14 @@ internal fn Objects.collect(edit self, roots: [V]) -> ignorable Visited {
     prove every slot in 0..entry.size { (old self).value_at(object, slot) is not none }
     moved = Entry { ..entry, start: @values.size, capacity: capacity_to_keep(entry.size) }
     @entries[object.index] = moved
-    move_and_trace(
+    tracer.move_and_trace(
       edit old_values[entry.start..entry.start + entry.size],
       edit @values,
       @entries,
-      edit tracer,
     )
 
     for _ in moved.size..moved.capacity { @values.push(none) }
-    if @prototype(object) is some(prototype) {
-      tracer.references += 1
-      tracer.pending.push(prototype)
-    }
+    if @prototype(object) is some(prototype) { tracer.visit_prototype_next(prototype) }
 
     prove if is_traced_plainly<V>() {
       every target: Object {
@@ -129,7 +134,7 @@ internal fn Objects.collect(edit self, roots: [V]) -> ignorable Visited {
 
   @prototypes.sweep(@in_use, reached)
   @sweep(reached)
-  Visited { references: tracer.references, owned_bytes: tracer.owned_bytes }
+  tracer.visited
 }
 
 // A collection leaves a wide object some spare room. Otherwise one more property would move all its
@@ -138,54 +143,26 @@ fn capacity_to_keep(size: u32) -> u32 {
   if size > max_narrow { size + size / 4 } else { size }
 }
 
-// A full tracer may have lost references, so the values that filled it are traced again with
-// checks. From then on it adds only live objects, and each just once, so at most about two are
-// pending for each entry.
-fn trace_again<V: Traced>(value: V, entries: [Entry], edit tracer: Tracer) {
+fn Tracer.trace_roots<V: Traced>(edit self, roots: [V], entries: [Entry]) {
   claim if is_traced_plainly<V>() {
-    every target: Object {
-      if is_in(entries, target) {
-        tracer.follows(old tracer, target)
-          and tracer.has(target) == ((old tracer).has(target) or refers_to(value, target))
-      }
-    }
-  }
-
-  if tracer.max_unchecked > 0 {
-    tracer.max_unchecked = 0
-    tracer.awaited = entries.map(entry => entry.generation)
-  }
-
-  // The value has been counted already.
-  (references, owned_bytes) = (tracer.references, tracer.owned_bytes)
-  value.trace(edit tracer)
-  tracer.references = references
-  tracer.owned_bytes = owned_bytes
-}
-
-fn trace_roots<V: Traced>(roots: [V], entries: [Entry], edit tracer: Tracer) {
-  claim if is_traced_plainly<V>() {
-    every target: Object {
-      if is_in(entries, target) {
-        tracer.follows(old tracer, target)
-          and tracer.has(target)
-            == ((old tracer).has(target) or any root in roots { refers_to(root, target) })
-      }
-    }
+    @gained_just(old self, entries, target => any root in roots { refers_to(root, target) })
   }
 
   for root in roots {
-    root.trace(edit tracer)
-    if tracer.is_full() { trace_again(root, entries, edit tracer) }
+    root.trace(edit self)
+    if @is_full() {
+      @start_checks(entries)
+      @trace_uncounted(root)
+    }
   }
 }
 
 // Takes each of an object's values out of its old place, and adds it to the end of `values`.
-fn move_and_trace<V: Traced>(
+fn Tracer.move_and_trace<V: Traced>(
+  edit self,
   edit source: [V?],
   edit values: List<V?>,
   entries: [Entry],
-  edit tracer: Tracer,
 ) {
   proved require every value in source { value is not none }
   claim values.size == old values.size + source.size
@@ -197,53 +174,61 @@ fn move_and_trace<V: Traced>(
   }
 
   claim if is_traced_plainly<V>() {
-    every target: Object {
-      if is_in(entries, target) {
-        tracer.follows(old tracer, target)
-          and tracer.has(target)
-            == ((old tracer).has(target) or any at in 0..source.size {
-              (old source)[at] is some(value) and refers_to(value, target)
-            })
-      }
-    }
+    @gained_just(old self, entries, target => any_refers_to(old source, target))
   }
 
   for at, edit slot in source {
     invariant if is_traced_plainly<V>() {
-      tracer.only_grew(old tracer) and every target: Object {
+      @only_grew(old self) and every target: Object {
         if any done in 0..at {
           (old source)[done] is some(value) and refers_to(value, target)
         } {
-          tracer.was_given(target)
+          @was_given(target)
         } else {
-          not tracer.gained(old tracer, target)
+          not @gained(old self, target)
         }
       }
     }
 
     value = slot.take() else panic("a slot in use has a value")
-    value.trace(edit tracer)
+    value.trace(edit self)
     values.push(value)
   }
 
-  if tracer.is_full() {
-    trace_slots_again(values[values.size - source.size..], entries, edit tracer)
+  if @is_full() {
+    @trace_slots_again(values[values.size - source.size..], entries)
   }
 }
 
-fn trace_slots_again<V: Traced>(slots: [V?], entries: [Entry], edit tracer: Tracer) {
+fn Tracer.trace_slots_again<V: Traced>(edit self, slots: [V?], entries: [Entry]) {
+  proved require @is_full()
   claim if is_traced_plainly<V>() {
-    every target: Object {
-      if is_in(entries, target) {
-        tracer.follows(old tracer, target)
-          and tracer.has(target)
-            == ((old tracer).has(target)
-              or any slot in slots { slot is some(value) and refers_to(value, target) })
-      }
-    }
+    @gained_just(old self, entries, target => any_refers_to(slots, target))
   }
 
+  @start_checks(entries)
   for slot in slots {
-    if slot is some(value) { trace_again(value, entries, edit tracer) }
+    if slot is some(value) { @trace_uncounted(value) }
   }
+}
+
+// This goes around `keep`, which may lose or skip an object. A prototype is always the next to be
+// visited, so a live object's prototype is live whatever a host's `trace` has done to the tracer.
+// It comes off the list at once, so it needs no limit.
+fn Tracer.visit_prototype_next(edit self, prototype: Object) {
+  @visited.references += 1
+  @pending.push(prototype)
+}
+
+fn Tracer.is_full(self) -> Bool { @mode is :unchecked(limit) and @pending.size >= limit }
+
+fn Tracer.start_checks(edit self, entries: [Entry]) {
+  @mode = :checked(entries.map(entry => entry.generation))
+}
+
+// Traces a value for the second time, so its references and its size have been counted already.
+fn Tracer.trace_uncounted<V: Traced>(edit self, value: V) {
+  counted = @visited
+  value.trace(edit self)
+  @visited = counted
 }

@@ -28,7 +28,7 @@ spec fn Objects.has_moved(self, reached: BitSet, before: Objects<V>) -> Bool {
 
 // A tracer's checks leave out this object, since it isn't live or has been added already.
 spec fn Tracer.skips(self, target: Object) -> Bool {
-  @max_unchecked == 0 and @awaited.get(target.index) != target.generation
+  @mode is :checked(awaited) and awaited.get(target.index) != target.generation
 }
 
 spec fn Tracer.has(self, target: Object) -> Bool { @pending.has(target) or @skips(target) }
@@ -50,9 +50,28 @@ pub spec fn Tracer.gained(self, before: Tracer, target: Object) -> Bool {
   @has(target) and not before.has(target)
 }
 
+// Of the live objects, a tracer has just those that it had before and those that are wanted.
+spec fn Tracer.gained_just(
+  self,
+  before: Tracer,
+  entries: [Entry],
+  is_wanted: pure fn(Object) -> Bool,
+) -> Bool {
+  every target: Object {
+    if is_in(entries, target) {
+      @follows(before, target) and @has(target) == (before.has(target) or is_wanted(target))
+    }
+  }
+}
+
+// How many references may be pending, or none once the checks have started.
+spec fn Tracer.limit(self) -> Size? {
+  if @mode is :unchecked(limit) { limit } else { none }
+}
+
 // Nothing has changed a tracer but calls of `keep` and `report_owned`.
 pub spec fn Tracer.only_grew(self, before: Tracer) -> Bool {
-  @max_unchecked == before.max_unchecked
+  @limit() == before.limit()
     and @pending.size >= before.pending.size
     and every target: Object { @follows(before, target) }
 }
@@ -81,6 +100,10 @@ pub spec fn refers_to<V: Traced>(value: V, target: Object) -> Bool {
   every tracer: Tracer {
     if after_tracing(value, tracer) is some(after) { after.was_given(target) }
   }
+}
+
+spec fn any_refers_to<V: Traced>(slots: [V?], target: Object) -> Bool {
+  any slot in slots { slot is some(value) and refers_to(value, target) }
 }
 
 // The host's `trace` does nothing to a tracer but add the objects that its value refers to.
