@@ -18,6 +18,7 @@ part rules/heap, rules/inheritance
 
 import splitmix
 import ./drafts { Drafts }
+import ./handles { Handles }
 import ./holders { Holders, Lookup }
 import ./layout/names { NameId }
 import ./prototypes
@@ -27,6 +28,7 @@ import ./objects { Objects, is_traced_plainly, value_bytes }
 
 pub type Object = objects.Object
 pub type PrototypeLoop = prototypes.PrototypeLoop
+pub type ShapeHandle = handles.ShapeHandle
 pub type Site = site.Site
 pub type Tracer = objects.Tracer
 pub trait Traced = objects.Traced
@@ -43,11 +45,7 @@ pub unique type ObjectHeap<V: Traced> {
   tree: Tree,
   drafts: Drafts,
   holders: Holders = Holders.new(),
-  // The shape that each handle holds, by the handle's number. Numbers are never reused.
-  held: Map<Int, ShapeId> = Map(),
-  // The object that a handle lasts as long as, if it has one.
-  owners: Map<Int, Object> = Map(),
-  next_handle: Int,
+  handles: Handles,
   // A collection is due when the heap's own data reaches this size. Reported growth lowers it.
   collect_at_bytes: i128 = min_growth_bytes,
   // The layout data that the last collection left, of either kind.
@@ -62,9 +60,8 @@ pub unique type ObjectHeap<V: Traced> {
       @drafts.get(object) is none
     }
   }
-  // So is each held shape, and no handle's number will be given out again.
-  claim every number, shape in @held { Int(shape) < @tree.count() and number < @next_handle }
-  claim every number, _ in @owners { @held.has(number) }
+  // So is each held shape.
+  claim every _, shape in @handles.shapes { Int(shape) < @tree.count() }
   // A reference to a collected object never leads to another, as proved.stet spells out. The
   // exception lends a value, and makes its changes through a method that this covers.
   claim every method except [get_inherited_cached] { @objects.generations_only_grew(old @objects) }
@@ -72,11 +69,6 @@ pub unique type ObjectHeap<V: Traced> {
   claim every pub method except [get_inherited_cached, holder_cached] {
     if (old self).remembers_rightly() { @remembers_rightly() }
   }
-
-// The host's hold on a shape, which survives until the handle is given to `release`, or its owner
-// is collected. Just dropping the handle leaves the shape held. Use it only with the heap that it
-// came from.
-pub unique type ShapeHandle { number: Int }
 
 // What a heap holds now, including any garbage since the last collection.
 pub data Stats {
@@ -104,7 +96,7 @@ pub fn ObjectHeap.new(seed: u64) -> ObjectHeap<V> {
     objects: Objects<V>.new(origin),
     tree: Tree.new(seed),
     drafts: Drafts.new(seed),
-    next_handle: Int(origin >> 2),
+    handles: Handles.new(origin),
   }
 }
 
@@ -453,7 +445,7 @@ fn ObjectHeap.settle(edit self, object: Object) {
     and @drafts.get(object) is none
     and @drafts.keeps_others(old @drafts, object)
   claim @keeps_objects(old self) and @objects.keeps_links(old @objects)
-  claim identical(@held, old @held) and @next_handle == old @next_handle
+  claim identical(@handles, old @handles)
   claim if (old self).remembers_rightly() { @remembers_rightly() }
 
   if @draft(object) is none { return }
@@ -468,7 +460,7 @@ fn ObjectHeap.settle(edit self, object: Object) {
 fn ObjectHeap.settle_all(edit self) {
   claim every object: Object { @drafts.get(object) is none }
   claim @keeps_objects(old self) and @objects.keeps_links(old @objects)
-  claim identical(@held, old @held) and @shares_shapes_as(old self)
+  claim identical(@handles, old @handles) and @shares_shapes_as(old self)
 
   drafted = @drafts.objects()
   for at, object in drafted {
@@ -542,33 +534,30 @@ pub fn ObjectHeap.same_shape(self, a: Object, b: Object) -> Bool {
 // If there's an owner, the collection that drops the owner releases the handle, and using it after
 // that causes a panic. A handle doesn't keep its owner alive.
 pub fn ObjectHeap.hold_shape(edit self, object: Object, owner: Object? = none) -> ShapeHandle {
-  claim @held.get(result.number) is some(shape) and @has_keys_of(object, Int(shape))
-  claim not (old @held).has(result.number) and @changes_only_handle(result.number, old self)
-  claim @owners.get(result.number) == owner and if owner is some(keeper) { @is_live(keeper) }
+  claim @handles.shapes.get(result.number) is some(shape) and @has_keys_of(object, Int(shape))
+  claim not (old @handles).has(result) and @changes_only_handle(result.number, old self)
+  claim @handles.owners.get(result.number) == owner
+    and if owner is some(keeper) { @is_live(keeper) }
 
   if owner is some(keeper) { @objects.require_live(keeper) }
   @settle(object)
-  number = @next_handle
-  @held[number] = @objects.shape(object)
-  if owner is some(keeper) { @owners[number] = keeper }
-  @next_handle += 1
-  ShapeHandle { number }
+  @handles.add(@objects.shape(object), owner)
 }
 
 pub fn ObjectHeap.release(edit self, take handle: ShapeHandle) {
-  require @held.has(handle.number)
-  claim not @held.has(handle.number) and @changes_only_handle(handle.number, old self)
-  claim identical(self, ObjectHeap { ..old self, held: @held, owners: @owners })
+  require @handles.has(handle)
+  claim not @handles.has(handle) and @changes_only_handle(handle.number, old self)
+  claim identical(self, ObjectHeap { ..old self, handles: @handles })
 
-  @held.swap_remove(handle.number)
-  @owners.swap_remove(handle.number)
+  @handles.release(handle)
 }
 
 // Like `same_shape`, this may compare each name.
 pub fn ObjectHeap.has_shape(self, object: Object, handle: ShapeHandle) -> Bool {
-  claim @held.get(handle.number) is some(shape) and result == @has_keys_of(object, Int(shape))
+  claim @handles.shapes.get(handle.number) is some(shape)
+    and result == @has_keys_of(object, Int(shape))
 
-  shape = @held_shape(handle)
+  shape = @handles.shape(handle)
   if @draft(object) is none {
     proof tree.shape_is_unique(@tree, @objects.shape_of(object), Int(shape))
     return @objects.shape(object) == shape
@@ -579,11 +568,11 @@ pub fn ObjectHeap.has_shape(self, object: Object, handle: ShapeHandle) -> Bool {
 
 // Returns a held shape's property names, in order.
 pub fn ObjectHeap.shape_names(self, handle: ShapeHandle) -> List<Text> {
-  claim @held.get(handle.number) is some(shape)
+  claim @handles.shapes.get(handle.number) is some(shape)
     and result.size == @tree.width(Int(shape))
     and every slot, name in result { name == @tree.property(Int(shape), slot) }
 
-  @tree.names_of(@held_shape(handle))
+  @tree.names_of(@handles.shape(handle))
 }
 
 // Makes an object of a held shape without looking up any name, as for an object literal. It panics
@@ -595,18 +584,13 @@ pub fn ObjectHeap.new_object_with(
   prototype: Object? = none,
 ) -> Object {
   claim @is_live(result) and not (old self).is_live(result) and @changes_only(result, old self)
-  claim @held.get(handle.number) is some(shape) and @has_keys_of(result, Int(shape))
+  claim @handles.shapes.get(handle.number) is some(shape) and @has_keys_of(result, Int(shape))
   claim every slot, value in values { identical(@value_at(result, slot), some(value)) }
   claim @prototype_of(result) == prototype
 
-  shape = @held_shape(handle)
+  shape = @handles.shape(handle)
   if values.size != @tree.size_of(shape) { panic("a new object needs one value for each property") }
   @add_object(shape, values, prototype)
-}
-
-fn ObjectHeap.held_shape(self, handle: ShapeHandle) -> ShapeId {
-  @held.get(handle.number)
-    else panic("this handle's owner was collected, or it's from another heap")
 }
 
 // Drops each object that the roots don't lead to, through values and prototypes, and all the layout
@@ -637,7 +621,7 @@ pub fn ObjectHeap.collect(edit self, roots: [V]) {
 
   // A shape survives only if a live object, a handle or a surviving descendant needs it.
   claim every shape in 1..@tree.count() {
-    @objects.uses_shape(shape) or holds_shape(@held, shape) or @tree.has_child(shape)
+    @objects.uses_shape(shape) or @handles.uses_shape(shape) or @tree.has_child(shape)
   }
 
   // Each list is trimmed to the longest part that a surviving shape uses, with no spare room.
@@ -650,36 +634,15 @@ pub fn ObjectHeap.collect(edit self, roots: [V]) {
   // turns out to be dead costs no more than making it did.
   @settle_all()
   visited = @objects.collect(roots)
-  release_orphans(edit @held, edit @owners, @objects)
+  @handles.release_orphans(@objects)
   prove @shares_shapes_as(old self)
   @collect_layout()
 
   // The next collection has to visit the roots and the handles again, as well as the survivors. It
   // also has to follow each reference, and one value can have any number of those.
-  kept = visited.owned_bytes + @bytes() + value_bytes * (roots.size + @held.size)
+  kept = visited.owned_bytes + @bytes() + value_bytes * (roots.size + @handles.count())
   work = max(kept, value_bytes * visited.references)
   @collect_at_bytes = @bytes() + max(work, min_growth_bytes)
-}
-
-// Releases each handle whose owner has been collected.
-fn release_orphans<V: Traced>(
-  edit held: Map<Int, ShapeId>,
-  edit owners: Map<Int, Object>,
-  objects: Objects<V>,
-) {
-  claim every number: Int {
-    if is_orphan(number, old owners, objects) {
-      not held.has(number) and not owners.has(number)
-    } else {
-      held.get(number) == (old held).get(number) and owners.get(number) == (old owners).get(number)
-    }
-  }
-
-  for number, owner in owners {
-    if not objects.is_live(owner) { held.swap_remove(number) }
-  }
-
-  owners.retain((_, owner) => objects.is_live(owner))
 }
 
 // Drops the layout data that no object or handle needs. It takes no roots, never calls `trace` and
@@ -702,7 +665,7 @@ pub fn ObjectHeap.collect_layout(edit self) {
   // It leaves only what's needed, just as `collect` does.
   claim @holders.is_empty() and every object: Object { @drafts.get(object) is none }
   claim every shape in 1..@tree.count() {
-    @objects.uses_shape(shape) or holds_shape(@held, shape) or @tree.has_child(shape)
+    @objects.uses_shape(shape) or @handles.uses_shape(shape) or @tree.has_child(shape)
   }
 
   claim @tree.is_trimmed() and @tree.uses_every_name()
@@ -716,34 +679,13 @@ pub fn ObjectHeap.collect_layout(edit self) {
 
   var needed = List.filled(@tree.count(), false)
   @objects.mark_shapes(edit needed)
-  mark_held(@held, edit needed)
+  @handles.mark_shapes(edit needed)
 
   new_ids = @tree.collect(needed)
   @objects.renumber_shapes(new_ids)
-  renumber_held(edit @held, new_ids)
-  @owners.shrink_to_fit()
+  @handles.renumber_shapes(new_ids)
+  @handles.shrink_to_fit()
   @kept_layout_bytes = @layout_bytes()
-}
-
-fn mark_held(held: Map<Int, ShapeId>, edit needed: [Bool]) {
-  claim every shape in 0..needed.size {
-    needed[shape] == ((old needed)[shape] or holds_shape(held, shape))
-  }
-
-  for _, shape in held { needed[Int(shape)] = true }
-}
-
-fn renumber_held(edit held: Map<Int, ShapeId>, new_ids: [ShapeId?]) {
-  // Each handle's shape has survived, so the panic below can't happen.
-  proved require every _, shape in held { tree.moved(new_ids, Int(shape)) >= 0 }
-  claim every number: Int { held.has(number) == (old held).has(number) }
-  claim every number, shape in old held { Int(held[number]) == tree.moved(new_ids, Int(shape)) }
-
-  for _, edit shape in held {
-    shape = new_ids[Int(shape)] else panic("a held shape survives")
-  }
-
-  held.shrink_to_fit()
 }
 
 // Says that the host's values have taken this many more bytes, which count as growth until the next
@@ -774,13 +716,13 @@ pub fn ObjectHeap.should_collect_layout(self) -> Bool {
   // Every value counts, and not just those that a collection would move. It trims the lists, so
   // each wide object may copy one to gain its next name, and that mustn't make another collection
   // due.
-  kept = @kept_layout_bytes + @objects.bytes() + handle_bytes * @held.size
+  kept = @kept_layout_bytes + @objects.bytes() + handle_bytes * @handles.count()
   @layout_bytes() - @kept_layout_bytes >= max(kept, min_growth_bytes)
 }
 
 // A handle that has an owner is in two maps.
 fn ObjectHeap.bytes(self) -> Int {
-  @objects.bytes() + @layout_bytes() + 2 * handle_bytes * @owners.size
+  @objects.bytes() + @layout_bytes() + 2 * handle_bytes * @handles.owned_count()
 }
 
 fn ObjectHeap.layout_bytes(self) -> Int { @tree.bytes() + @drafts.bytes + @holders.bytes() }

@@ -119,36 +119,35 @@ spec fn ObjectHeap.keeps_properties(self, object: Object, before: ObjectHeap<V>)
 // properties.
 pub spec fn ObjectHeap.keeps_handles(self, before: ObjectHeap<V>) -> Bool {
   every number: Int {
-    @held.has(number) == before.held.has(number)
-      and @owners.get(number) == before.owners.get(number)
-      and if @held.has(number) {
-        @tree.has_same(Int(@held[number]), before.tree, Int(before.held[number]))
+    @handles.shapes.has(number) == before.handles.shapes.has(number)
+      and @handles.owners.get(number) == before.handles.owners.get(number)
+      and if @handles.shapes.has(number) {
+        @tree.has_same(
+          Int(@handles.shapes[number]),
+          before.tree,
+          Int(before.handles.shapes[number]),
+        )
       }
   }
 }
 
 // A handle hasn't been released, so the calls that take one accept it.
-pub spec fn ObjectHeap.holds(self, handle: ShapeHandle) -> Bool { @held.has(handle.number) }
-
-// A handle has an owner, which isn't live.
-spec fn is_orphan<V: Traced>(number: Int, owners: Map<Int, Object>, objects: Objects<V>) -> Bool {
-  owners.get(number) is some(owner) and not objects.is_live(owner)
-}
+pub spec fn ObjectHeap.holds(self, handle: ShapeHandle) -> Bool { @handles.has(handle) }
 
 // The same as `keeps_handles`, except that each handle whose owner is no longer live has gone.
 spec fn ObjectHeap.keeps_handles_but_orphans(self, before: ObjectHeap<V>) -> Bool {
   every number: Int {
-    @held.has(number)
-        == (before.held.has(number) and not is_orphan(number, before.owners, @objects))
-      and if @held.has(number) {
-        @owners.get(number) == before.owners.get(number)
-          and @tree.has_same(Int(@held[number]), before.tree, Int(before.held[number]))
+    @handles.shapes.has(number)
+        == (before.handles.shapes.has(number) and not before.handles.is_orphan(number, @objects))
+      and if @handles.shapes.has(number) {
+        @handles.owners.get(number) == before.handles.owners.get(number)
+          and @tree.has_same(
+            Int(@handles.shapes[number]),
+            before.tree,
+            Int(before.handles.shapes[number]),
+          )
       }
   }
-}
-
-spec fn holds_shape(held: Map<Int, ShapeId>, shape: Int) -> Bool {
-  any _, id in held { Int(id) == shape }
 }
 
 // Apart from one object, the same ones are live and each is as it was. So is each handle.
@@ -161,11 +160,8 @@ spec fn ObjectHeap.changes_only(self, changed: Object, before: ObjectHeap<V>) ->
 }
 
 spec fn ObjectHeap.changes_only_handle(self, changed: Int, before: ObjectHeap<V>) -> Bool {
-  @keeps_objects(before) and every number: Int {
-    number == changed
-      or (@held.get(number) == before.held.get(number)
-        and @owners.get(number) == before.owners.get(number))
-  }
+  @keeps_objects(before)
+    and every number: Int { number == changed or @handles.keeps(number, before.handles) }
 }
 
 // Every object, shape and name is as it was, though an object's draft may have been settled.
