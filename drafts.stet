@@ -10,6 +10,9 @@ import ./objects { Object }
 // Roughly the memory for a draft itself, and for its entry in the map.
 const draft_bytes = 128
 
+// The memory for each item of a draft's `added`.
+const name_id_bytes = 4
+
 pub type Draft {
   seed: u64,
   // The names that have been added, whose slots follow the shape's. One that's removed stays here.
@@ -33,7 +36,7 @@ internal fn Draft.slot_of(self, name: NameId) -> u32? {
 
 fn Draft.hash(self, name: NameId) -> u32 { u32.wrap(splitmix.mix(@seed ^ u64(name))) }
 
-fn Draft.bytes(self) -> Int { draft_bytes + 4 * @added.size + @index.bytes() }
+fn Draft.bytes(self) -> Int { draft_bytes + name_id_bytes * @added.size + @index.bytes() }
 
 internal fn Drafts.new(seed: u64) -> Drafts {
   claim every object: Object { result.get(object) is none }

@@ -9,8 +9,11 @@ import ./tree { ShapeId, max_narrow }
 
 const min_capacity = 4
 
-// A typical size for the host's type of value. It only affects when a collection is suggested.
-pub const value_bytes = 16
+// The memory for an object's Entry, and for its index in `in_use`.
+const object_bytes = 28
+
+// A typical size for the host's type of value. It only affects when a collection is due.
+const value_bytes = 16
 
 // An entry that reaches this generation is never used again, since starting over at 0 would revive
 // its old references.
@@ -52,7 +55,7 @@ internal fn Objects.new(origin: u64) -> Objects<V> {
 internal fn Objects.count(self) -> Size { @in_use.size }
 
 // Roughly the memory that the objects take, which a collection could give back or reuse.
-internal fn Objects.bytes(self) -> Int { 28 * @in_use.size + value_bytes * @values.size }
+internal fn Objects.bytes(self) -> Int { object_bytes * @in_use.size + value_bytes * @values.size }
 
 internal fn Objects.is_live(self, object: Object) -> Bool { is_in(@entries, object) }
 

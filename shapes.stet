@@ -14,7 +14,7 @@
 
 pub module
 
-part rules/heap, rules/inheritance
+part pacing, rules/heap, rules/inheritance
 
 import splitmix
 import ./drafts { Drafts }
@@ -24,7 +24,7 @@ import ./layout/names { NameId }
 import ./prototypes
 import ./site
 import ./tree { ShapeId, Tree, empty_shape, max_narrow }
-import ./objects { Objects, is_traced_plainly, value_bytes }
+import ./objects { Objects, Visited, is_traced_plainly }
 
 pub type Object = objects.Object
 pub type PrototypeLoop = prototypes.PrototypeLoop
@@ -33,12 +33,6 @@ pub type Site = site.Site
 pub type Tracer = objects.Tracer
 pub trait Traced = objects.Traced
 
-// A heap that has grown by less than this isn't worth collecting.
-const min_growth_bytes = 1 << 20
-
-// Roughly the memory for a handle's entry in a map, and for its buckets.
-const handle_bytes = 32
-
 // V is the host's own type of value.
 pub unique type ObjectHeap<V: Traced> {
   objects: Objects<V>,
@@ -46,7 +40,7 @@ pub unique type ObjectHeap<V: Traced> {
   drafts: Drafts,
   holders: Holders = Holders.new(),
   handles: Handles,
-  // A collection is due when the heap's own data reaches this size. Reported growth lowers it.
+  // A full collection is due when `bytes` reaches this, as pacing.stet explains.
   collect_at_bytes: i128 = min_growth_bytes,
   // The layout data that the last collection left, of either kind.
   kept_layout_bytes: Int = 0,
@@ -637,12 +631,7 @@ pub fn ObjectHeap.collect(edit self, roots: [V]) {
   @handles.release_orphans(@objects)
   prove @shares_shapes_as(old self)
   @collect_layout()
-
-  // The next collection has to visit the roots and the handles again, as well as the survivors. It
-  // also has to follow each reference, and one value can have any number of those.
-  kept = visited.owned_bytes + @bytes() + value_bytes * (roots.size + @handles.count())
-  work = max(kept, value_bytes * visited.references)
-  @collect_at_bytes = @bytes() + max(work, min_growth_bytes)
+  @collect_at_bytes = @bytes() + @next_wait(roots.size, visited)
 }
 
 // Drops the layout data that no object or handle needs. It takes no roots, never calls `trace` and
@@ -686,43 +675,6 @@ pub fn ObjectHeap.collect_layout(edit self) {
   @handles.renumber_shapes(new_ids)
   @handles.shrink_to_fit()
   @kept_layout_bytes = @layout_bytes()
-}
-
-// Says that the host's values have taken this many more bytes, which count as growth until the next
-// full collection. A negative size causes a panic.
-pub fn ObjectHeap.report_growth(edit self, bytes: Int) {
-  require bytes >= 0
-
-  // It changes nothing but when a collection is due.
-  claim identical(self, ObjectHeap { ..old self, collect_at_bytes: @collect_at_bytes })
-
-  @collect_at_bytes -= bytes
-}
-
-// Says whether the heap has about doubled since the last full collection, and has grown by at least
-// a megabyte. It waits longer if there are very many roots, handles or references. So a host that
-// collects whenever this is true spends a bounded share of its time on it, apart from any that its
-// `trace` spends on items that it neither keeps nor reports.
-//
-// Layout data counts, since a script can invent names without making any object. So do the handles
-// that have owners, since a collection may release them. Memory that the host's values own counts
-// if it's given to `report_growth` and `Tracer.report_owned`.
-pub fn ObjectHeap.should_collect(self) -> Bool { @bytes() >= @collect_at_bytes }
-
-// Says whether the layout data has grown, since the last collection of either kind, by about as
-// much as a layout collection has to keep, and by at least a megabyte. So a host that calls
-// `collect_layout` whenever this is true spends a bounded share of its time on it.
-pub fn ObjectHeap.should_collect_layout(self) -> Bool {
-  // Every value counts, and not just those that a collection would move. It trims the lists, so
-  // each wide object may copy one to gain its next name, and that mustn't make another collection
-  // due.
-  kept = @kept_layout_bytes + @objects.bytes() + handle_bytes * @handles.count()
-  @layout_bytes() - @kept_layout_bytes >= max(kept, min_growth_bytes)
-}
-
-// A handle that has an owner is in two maps.
-fn ObjectHeap.bytes(self) -> Int {
-  @objects.bytes() + @layout_bytes() + 2 * handle_bytes * @handles.owned_count()
 }
 
 fn ObjectHeap.layout_bytes(self) -> Int { @tree.bytes() + @drafts.bytes + @holders.bytes() }

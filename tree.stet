@@ -26,6 +26,9 @@ type Shape {
   first_child: ShapeId = empty_shape,
 }
 
+// The memory for a Shape.
+const shape_bytes = 20
+
 pub type Tree {
   seed: u64,
   shapes: List<Shape>,
@@ -46,7 +49,7 @@ internal fn Tree.new(seed: u64) -> Tree {
 internal fn Tree.count(self) -> Size { @shapes.size }
 
 internal fn Tree.bytes(self) -> Int {
-  20 * @shapes.size + @later_children.bytes() + @lists.bytes() + @names.bytes()
+  shape_bytes * @shapes.size + @later_children.bytes() + @lists.bytes() + @names.bytes()
 }
 
 internal fn Tree.intern(edit self, name: Str) -> NameId {

@@ -7,6 +7,9 @@ const min_buckets = 4
 // Keeping the hash lets the table grow, and skip most wrong ids, without reading any key.
 type Bucket { hash: u32 = 0, id: u32 = no_id }
 
+// The memory for a Bucket.
+const bucket_bytes = 8
+
 // The number of buckets is a power of two, and at most half of them are used.
 pub type IdTable { buckets: List<Bucket>, size: Size }
   claim has_no_breaks(@buckets)
@@ -48,7 +51,7 @@ pub fn IdTable.put(edit self, hash: u32, id: u32, has_key: fn(u32) -> Bool) {
   }
 }
 
-pub fn IdTable.bytes(self) -> Int { 8 * @buckets.size }
+pub fn IdTable.bytes(self) -> Int { bucket_bytes * @buckets.size }
 
 inline fn IdTable.find_bucket(self, hash: u32, has_key: fn(u32) -> Bool) -> Int? {
   var at = first_bucket(hash, @buckets.size)

@@ -16,6 +16,10 @@ const no_slot: u32 = 0xffff_ffff
 // bucket of the index holds a slot.
 type Block { start: Size, size: u32, capacity: u32 }
 
+// The memory for a Block, and for each item of `words`.
+const block_bytes = 16
+const word_bytes = 4
+
 // All the lists are in one allocation. A list that outgrows its block leaves that behind as
 // garbage.
 pub type Lists { seed: u64, blocks: List<Block>, words: List<u32>, pub readonly entries: Size }
@@ -35,7 +39,7 @@ pub fn Lists.new(seed: u64) -> Lists {
 
 pub fn Lists.count(self) -> Size { @blocks.size }
 
-pub fn Lists.bytes(self) -> Int { 16 * @blocks.size + 4 * @words.size }
+pub fn Lists.bytes(self) -> Int { block_bytes * @blocks.size + word_bytes * @words.size }
 
 pub fn Lists.length(self, list: ListId) -> u32 { @blocks[Int(list)].size }
 

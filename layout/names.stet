@@ -8,6 +8,9 @@ pub type NameId = distinct u32
 // Where a name is in the shared bytes.
 type Spelling { start: Size, size: u32, hash: u32 }
 
+// The memory for a Spelling.
+const spelling_bytes = 16
+
 // The names aren't kept in a Text, since JavaScript copies a whole string to read one that has
 // grown.
 pub type Names { key: [u8; 16], text: List<u8>, spellings: List<Spelling>, ids: IdTable }
@@ -25,7 +28,7 @@ pub fn Names.new(seed: u64) -> Names {
 
 pub fn Names.count(self) -> Size { @spellings.size }
 
-pub fn Names.bytes(self) -> Int { @text.size + 16 * @spellings.size + @ids.bytes() }
+pub fn Names.bytes(self) -> Int { @text.size + spelling_bytes * @spellings.size + @ids.bytes() }
 
 pub fn Names.spelling(self, id: NameId) -> Str {
   claim Int(id) < @count() and result == @spelled(Int(id))
