@@ -140,7 +140,7 @@ internal fn Objects.collect(edit self, roots: [V]) -> ignorable Visited {
 // A collection leaves a wide object some spare room. Otherwise one more property would move all its
 // values, and doing that to each object would make the next collection due at once.
 fn capacity_to_keep(size: u32) -> u32 {
-  if size > max_narrow { size + size / 4 } else { size }
+  if size > max_narrow_slots { size + size / 4 } else { size }
 }
 
 fn Tracer.trace_roots<V: Traced>(edit self, roots: [V], entries: [Entry]) {

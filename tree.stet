@@ -11,10 +11,6 @@ pub type ShapeId = distinct u32
 
 pub const empty_shape = ShapeId(0)
 
-// An object with more properties than this is wide. A call may take a step for each property of a
-// narrow one, but mustn't keep doing that for a wide one.
-pub const max_narrow = 32
-
 // The shape's properties are the first `size` names of `list`, and `name` is the last of them. The
 // empty shape's parent and name mean nothing.
 type Shape {
@@ -60,7 +56,8 @@ internal fn Tree.intern(edit self, name: Str) -> NameId {
   @names.intern(name)
 }
 
-internal fn Tree.size_of(self, id: ShapeId) -> u32 { @shapes[Int(id)].size }
+// Returns how many properties a shape has, which claims call its `width`.
+internal fn Tree.count_names(self, id: ShapeId) -> u32 { @shapes[Int(id)].size }
 
 internal inline fn Tree.has_name_at(self, id: ShapeId, slot: u32, name: NameId) -> Bool {
   shape = @shapes[Int(id)]
@@ -68,7 +65,9 @@ internal inline fn Tree.has_name_at(self, id: ShapeId, slot: u32, name: NameId) 
 }
 
 internal fn Tree.slot_of(self, id: ShapeId, name: NameId) -> u32? {
-  claim if result is some(slot) { slot < @width(Int(id)) and @key(Int(id), slot) == Int(name) }
+  claim if result is some(slot) {
+    slot < @width(Int(id)) and @name_id(Int(id), slot) == Int(name)
+  }
 
   shape = @shapes[Int(id)]
   @lists.find(shape.list, shape.size, name)
@@ -86,7 +85,7 @@ internal fn Tree.names_of(self, id: ShapeId) -> List<Text> {
 // Returns the ids of a shape's names, in order.
 internal fn Tree.name_ids(self, id: ShapeId) -> List<NameId> {
   claim result.size == @width(Int(id))
-  claim every slot, name in result { Int(name) == @key(Int(id), slot) }
+  claim every slot, name in result { Int(name) == @name_id(Int(id), slot) }
 
   shape = @shapes[Int(id)]
   List.filled_by(shape.size, slot => @lists.name_at(shape.list, slot))
@@ -97,8 +96,8 @@ internal fn Tree.with_name(edit self, id: ShapeId, name: NameId) -> ShapeId {
   proved require @is_valid() and Int(name) < @names.count()
   claim @is_valid() and @keeps_all_of(old self)
   claim Int(result) < @count() and @width(Int(result)) == @width(Int(id)) + 1
-  claim every slot in 0..@width(Int(id)) { @key(Int(result), slot) == @key(Int(id), slot) }
-  claim @key(Int(result), @width(Int(id))) == Int(name)
+  claim every slot in 0..@width(Int(id)) { @name_id(Int(result), slot) == @name_id(Int(id), slot) }
+  claim @name_id(Int(result), @width(Int(id))) == Int(name)
 
   if @child(id, name) is some(child) { return child }
 
@@ -112,7 +111,7 @@ internal fn Tree.shape_with(edit self, names: [NameId]) -> ShapeId {
   proved require @is_valid() and every name in names { Int(name) < @names.count() }
   claim @is_valid() and @keeps_all_of(old self)
   claim Int(result) < @count() and @width(Int(result)) == names.size
-  claim every slot, name in names { @key(Int(result), slot) == Int(name) }
+  claim every slot, name in names { @name_id(Int(result), slot) == Int(name) }
 
   var shape = empty_shape
   for name in names { shape = @with_name(shape, name) }
@@ -126,7 +125,7 @@ internal fn Tree.without_slot(edit self, id: ShapeId, slot: u32) -> ShapeId {
   claim @is_valid() and @keeps_all_of(old self)
   claim Int(result) < @count() and @width(Int(result)) == @width(Int(id)) - 1
   claim every at in 0..@width(Int(result)) {
-    @key(Int(result), at) == @key(Int(id), if at < slot { at } else { at + 1 })
+    @name_id(Int(result), at) == @name_id(Int(id), if at < slot { at } else { at + 1 })
   }
 
   shape = @shapes[Int(id)]
@@ -135,7 +134,9 @@ internal fn Tree.without_slot(edit self, id: ShapeId, slot: u32) -> ShapeId {
     invariant Int(shorter) < @count() and @width(Int(shorter)) == shape.size - (passed - slot)
 
     // An ancestor has the shape's first names. Saying so keeps the proof quick.
-    invariant every at in 0..@width(Int(shorter)) { @key(Int(shorter), at) == @key(Int(id), at) }
+    invariant every at in 0..@width(Int(shorter)) {
+      @name_id(Int(shorter), at) == @name_id(Int(id), at)
+    }
 
     shorter = @shapes[Int(shorter)].parent
   }
@@ -147,7 +148,7 @@ internal fn Tree.without_slot(edit self, id: ShapeId, slot: u32) -> ShapeId {
 
     // It has the names before the slot, and then those after it that have been added again.
     invariant every at in 0..later - 1 {
-      @key(Int(shorter), at) == (old self).key(Int(id), if at < slot { at } else { at + 1 })
+      @name_id(Int(shorter), at) == (old self).name_id(Int(id), if at < slot { at } else { at + 1 })
     }
 
     shorter = @with_name(shorter, @lists.name_at(shape.list, later))
@@ -366,7 +367,7 @@ fn Tree.hand_back_lists(edit self, new_names: [NameId?]) {
     @shapes[id].list = if shape.first_child == empty_shape {
       // Each of its names has survived, so `add_trimmed` can't panic for lack of one.
       prove every slot in 0..shape.size {
-        renamed(new_names, old_lists.word(Int(shape.list), slot)) >= 0
+        renamed(new_names, old_lists.name_id(Int(shape.list), slot)) >= 0
       }
 
       @lists.add_trimmed(old_lists, shape.list, shape.size, new_names)

@@ -44,14 +44,14 @@ pub fn Lists.bytes(self) -> Int { block_bytes * @blocks.size + word_bytes * @wor
 pub fn Lists.length(self, list: ListId) -> u32 { @blocks[Int(list)].size }
 
 pub fn Lists.name_at(self, list: ListId, slot: Int) -> NameId {
-  claim 0 <= slot < @size_of(Int(list)) and Int(result) == @word(Int(list), slot)
+  claim 0 <= slot < @length_of(Int(list)) and Int(result) == @name_id(Int(list), slot)
 
   NameId(@names_in(@blocks[Int(list)])[slot])
 }
 
 // Returns the name's slot, if it's among the list's first `used` names.
 pub fn Lists.find(self, list: ListId, used: u32, name: NameId) -> u32? {
-  claim if result is some(slot) { slot < used and @word(Int(list), slot) == Int(name) }
+  claim if result is some(slot) { slot < used and @name_id(Int(list), slot) == Int(name) }
 
   block = @blocks[Int(list)]
   names = @names_in(block)
@@ -81,9 +81,12 @@ pub fn Lists.add_empty(edit self) -> ListId {
 // because the names after its own belong to a descendant.
 pub fn Lists.extend(edit self, list: ListId, used: u32, name: NameId) -> ListId {
   require used <= @length(list)
-  claim Int(result) < @count() and @size_of(Int(result)) == used + 1
-  claim every slot in 0..used { @word(Int(result), slot) == (old self).word(Int(list), slot) }
-  claim @word(Int(result), used) == Int(name)
+  claim Int(result) < @count() and @length_of(Int(result)) == used + 1
+  claim every slot in 0..used {
+    @name_id(Int(result), slot) == (old self).name_id(Int(list), slot)
+  }
+
+  claim @name_id(Int(result), used) == Int(name)
   claim @keeps_all_of(old self)
 
   var block = @blocks[Int(list)], extended = list
@@ -113,14 +116,14 @@ pub fn Lists.add_trimmed(
   new_names: [NameId?],
 ) -> ListId {
   claim Int(result) == (old self).count() and @count() == Int(result) + 1
-  claim @size_of(Int(result)) == used
+  claim @length_of(Int(result)) == used
   claim every slot in 0..used {
-    new_names.get(other.word(Int(list), slot)) is some(some(name))
-      and @word(Int(result), slot) == Int(name)
+    new_names.get(other.name_id(Int(list), slot)) is some(some(name))
+      and @name_id(Int(result), slot) == Int(name)
   }
 
   claim @keeps_all_of(old self)
-  claim every earlier in 0..Int(result) { @size_of(earlier) == (old self).size_of(earlier) }
+  claim every earlier in 0..Int(result) { @length_of(earlier) == (old self).length_of(earlier) }
   claim if (old self).is_packed() { @is_packed() }
 
   block = @allocate(used, used)
@@ -206,20 +209,21 @@ fn next_bucket(at: Int, buckets: Size) -> Int {
 // The claims above are written in these terms.
 
 // A list's length, or 0 if there's no such list.
-pub spec fn Lists.size_of(self, list: Int) -> Int {
+pub spec fn Lists.length_of(self, list: Int) -> Int {
   if 0 <= list < @blocks.size { @blocks[list].size } else { 0 }
 }
 
 // The id of the name in a list's slot, or -1 if there's no such slot.
-pub spec fn Lists.word(self, list: Int, slot: Int) -> Int {
-  if 0 <= slot < @size_of(list) { @words[@blocks[list].start + slot] } else { -1 }
+pub spec fn Lists.name_id(self, list: Int, slot: Int) -> Int {
+  if 0 <= slot < @length_of(list) { @words[@blocks[list].start + slot] } else { -1 }
 }
 
 // Each list that there was before still starts with all the names that it had.
 pub spec fn Lists.keeps_all_of(self, before: Lists) -> Bool {
   @count() >= before.count() and every list in 0..before.count() {
-    @size_of(list) >= before.size_of(list)
-      and every slot in 0..before.size_of(list) { @word(list, slot) == before.word(list, slot) }
+    @length_of(list) >= before.length_of(list) and every slot in 0..before.length_of(list) {
+      @name_id(list, slot) == before.name_id(list, slot)
+    }
   }
 }
 

@@ -5,16 +5,16 @@ import ./id_table { IdTable }
 
 pub type NameId = distinct u32
 
-// Where a name is in the shared bytes.
+// Where a name is in `utf8`.
 type Spelling { start: Size, size: u32, hash: u32 }
 
 // The memory for a Spelling.
 const spelling_bytes = 16
 
-// The names aren't kept in a Text, since JavaScript copies a whole string to read one that has
-// grown.
-pub type Names { key: [u8; 16], text: List<u8>, spellings: List<Spelling>, ids: IdTable }
-  claim every spelling in @spellings { spelling.start + spelling.size <= @text.size }
+// `utf8` has all the names, end to end. It isn't a Text, since JavaScript copies a whole string to
+// read one that has grown.
+pub type Names { key: [u8; 16], utf8: List<u8>, spellings: List<Spelling>, ids: IdTable }
+  claim every spelling in @spellings { spelling.start + spelling.size <= @utf8.size }
 
 // Scripts choose the names, so they're hashed with a key that the seed keeps unpredictable.
 pub fn Names.new(seed: u64) -> Names {
@@ -23,12 +23,12 @@ pub fn Names.new(seed: u64) -> Names {
   var key = [u8(0); 16], state = seed
   key.store_le64(0, splitmix.next(edit state))
   key.store_le64(8, splitmix.next(edit state))
-  Names { key, text: [], spellings: [], ids: IdTable.new() }
+  Names { key, utf8: [], spellings: [], ids: IdTable.new() }
 }
 
 pub fn Names.count(self) -> Size { @spellings.size }
 
-pub fn Names.bytes(self) -> Int { @text.size + spelling_bytes * @spellings.size + @ids.bytes() }
+pub fn Names.bytes(self) -> Int { @utf8.size + spelling_bytes * @spellings.size + @ids.bytes() }
 
 pub fn Names.spelling(self, id: NameId) -> Str {
   claim Int(id) < @count() and result == @spelled(Int(id))
@@ -38,13 +38,13 @@ pub fn Names.spelling(self, id: NameId) -> Str {
 
 fn Names.encoded(self, id: NameId) -> [u8] {
   spelling = @spellings[Int(id)]
-  @text[spelling.start..spelling.start + spelling.size]
+  @utf8[spelling.start..spelling.start + spelling.size]
 }
 
 // Says whether a name has this id, which may be out of date or from another table.
 pub inline fn Names.is_id_of(self, id: NameId, name: Str) -> Bool {
   @spellings.get(Int(id)) is some(spelling)
-    and @text[spelling.start..spelling.start + spelling.size] == name.bytes
+    and @utf8[spelling.start..spelling.start + spelling.size] == name.bytes
 }
 
 pub fn Names.find(self, name: Str) -> NameId? {
@@ -74,7 +74,7 @@ pub fn Names.add_from(edit self, other: Names, id: NameId) -> NameId {
 pub fn Names.shrink_to_fit(edit self) {
   claim identical(self, old self)
 
-  @text.shrink_to_fit()
+  @utf8.shrink_to_fit()
   @spellings.shrink_to_fit()
 }
 
@@ -89,8 +89,8 @@ fn Names.add(edit self, name: [u8], hash: u32) -> NameId {
   claim @spelled(Int(result)) == name and @keeps_all_of(old self)
 
   id = u32(@spellings.size)
-  @spellings.push(Spelling { start: @text.size, size: u32(name.size), hash })
-  @text.extend(name)
+  @spellings.push(Spelling { start: @utf8.size, size: u32(name.size), hash })
+  @utf8.extend(name)
   @ids.add(hash, id)
   NameId(id)
 }
@@ -100,7 +100,7 @@ fn Names.add(edit self, name: [u8], hash: u32) -> NameId {
 // A name's bytes, or none of them if there's no such name.
 pub spec fn Names.spelled(self, id: Int) -> [u8] {
   spelling = @spellings.get(id) else return []
-  @text[spelling.start..spelling.start + spelling.size]
+  @utf8[spelling.start..spelling.start + spelling.size]
 }
 
 // Each name that there was before still has its id.

@@ -2,7 +2,7 @@
 part of objects
 
 // How many slots an object has, including any gaps.
-pub spec fn Objects.width(self, object: Object) -> Int {
+pub spec fn Objects.slot_count_of(self, object: Object) -> Int {
   if object.index < @entries.size { @entries[object.index].size } else { 0 }
 }
 
@@ -17,7 +17,7 @@ pub spec fn Objects.prototype_of(self, object: Object) -> Object? {
 }
 
 pub spec fn Objects.value_at(self, object: Object, slot: Int) -> V? {
-  if not 0 <= slot < @width(object) { return none }
+  if not 0 <= slot < @slot_count_of(object) { return none }
   at = @entries[object.index].start + slot
   if at < @values.size { @values[at] } else { none }
 }
@@ -48,8 +48,8 @@ pub spec fn Objects.keeps_prototypes(self, before: Objects<V>, changed: Object?)
 // An object was live before, and has the values that it had then, in the same order.
 pub spec fn Objects.keeps_values(self, before: Objects<V>, object: Object) -> Bool {
   before.is_live(object)
-    and @width(object) == before.width(object)
-    and every slot in 0..@width(object) {
+    and @slot_count_of(object) == before.slot_count_of(object)
+    and every slot in 0..@slot_count_of(object) {
       identical(@value_at(object, slot), before.value_at(object, slot))
     }
 }
@@ -58,11 +58,13 @@ pub spec fn Objects.keeps_values(self, before: Objects<V>, object: Object) -> Bo
 pub spec fn Objects.has_values_in(self, object: Object, slots: [Size]) -> Bool {
   is_rising(slots)
     and (every slot in slots { @value_at(object, slot) is not none })
-    and every slot in 0..@width(object) { @value_at(object, slot) is none or slots.has(slot) }
+    and every slot in 0..@slot_count_of(object) {
+      @value_at(object, slot) is none or slots.has(slot)
+    }
 }
 
 pub spec fn Objects.has_no_gaps(self, object: Object) -> Bool {
-  every slot in 0..@width(object) { @value_at(object, slot) is not none }
+  every slot in 0..@slot_count_of(object) { @value_at(object, slot) is not none }
 }
 
 pub spec fn is_rising(slots: [Size]) -> Bool {

@@ -7,12 +7,12 @@ pub spec fn Tree.width(self, id: Int) -> Int {
 }
 
 // The id of the name in a shape's slot.
-pub spec fn Tree.key(self, id: Int, slot: Int) -> Int {
-  if 0 <= id < @shapes.size { @lists.word(Int(@shapes[id].list), slot) } else { -1 }
+pub spec fn Tree.name_id(self, id: Int, slot: Int) -> Int {
+  if 0 <= id < @shapes.size { @lists.name_id(Int(@shapes[id].list), slot) } else { -1 }
 }
 
 // How the name in a shape's slot is spelled.
-pub spec fn Tree.property(self, id: Int, slot: Int) -> [u8] { @names.spelled(@key(id, slot)) }
+pub spec fn Tree.property(self, id: Int, slot: Int) -> [u8] { @names.spelled(@name_id(id, slot)) }
 
 // What each of the tree's public methods relies on, and leaves true.
 pub spec fn Tree.is_valid(self) -> Bool {
@@ -21,9 +21,9 @@ pub spec fn Tree.is_valid(self) -> Bool {
     and @later_children.lacks_zero()
     and finds_children(@shapes, @later_children, @seed)
     and has_no_twins(@shapes)
-    and (every id in 1..@shapes.size { @key(id, @width(id) - 1) == Int(@shapes[id].name) })
+    and (every id in 1..@shapes.size { @name_id(id, @width(id) - 1) == Int(@shapes[id].name) })
     and every id in 0..@shapes.size {
-      every slot in 0..@width(id) { @key(id, slot) < @names.count() }
+      every slot in 0..@width(id) { @name_id(id, slot) < @names.count() }
     }
 }
 
@@ -71,12 +71,13 @@ spec fn has_no_twins(shapes: [Shape]) -> Bool {
 // Each shape's list is long enough for it, and starts with its parent's names.
 spec fn lists_agree(shapes: [Shape], lists: Lists) -> Bool {
   (every shape in shapes {
-    Int(shape.list) < lists.count() and shape.size <= lists.size_of(Int(shape.list))
+    Int(shape.list) < lists.count() and shape.size <= lists.length_of(Int(shape.list))
   })
     and every id in 1..shapes.size {
       shape = shapes[id]
       Int(shape.parent) < id and every slot in 0..shape.size - 1 {
-        lists.word(Int(shape.list), slot) == lists.word(Int(shapes[Int(shape.parent)].list), slot)
+        lists.name_id(Int(shape.list), slot)
+          == lists.name_id(Int(shapes[Int(shape.parent)].list), slot)
       }
     }
 }
@@ -88,7 +89,7 @@ pub spec fn Tree.keeps_all_of(self, before: Tree) -> Bool {
     and every id in 0..before.shapes.size {
       @width(id) == before.width(id)
         and @shapes[id].list == before.shapes[id].list
-        and every slot in 0..before.width(id) { @key(id, slot) == before.key(id, slot) }
+        and every slot in 0..before.width(id) { @name_id(id, slot) == before.name_id(id, slot) }
     }
 }
 
@@ -98,15 +99,15 @@ pub spec fn Tree.has_same(self, id: Int, other: Tree, other_id: Int) -> Bool {
     and every slot in 0..@width(id) { @property(id, slot) == other.property(other_id, slot) }
 }
 
-pub spec fn Tree.has_same_keys(self, a: Int, b: Int) -> Bool {
-  @width(a) == @width(b) and every slot in 0..@width(a) { @key(a, slot) == @key(b, slot) }
+pub spec fn Tree.has_same_name_ids(self, a: Int, b: Int) -> Bool {
+  @width(a) == @width(b) and every slot in 0..@width(a) { @name_id(a, slot) == @name_id(b, slot) }
 }
 
 // No two shapes have the same names in the same order.
 pub proof fn shape_is_unique(tree: Tree, a: Int, b: Int) {
   require tree.is_valid() and 0 <= a < tree.count() and 0 <= b < tree.count()
   decreases a
-  claim if tree.has_same_keys(a, b) { a == b }
+  claim if tree.has_same_name_ids(a, b) { a == b }
 
   if a > 0 and b > 0 {
     shape_is_unique(tree, Int(tree.shapes[a].parent), Int(tree.shapes[b].parent))
@@ -123,7 +124,7 @@ spec fn Tree.has_owner(self, list: Int, first: Int) -> Bool {
   any id in max(first, 0)..@shapes.size {
     shape = @shapes[id]
     Int(shape.list) == list
-      and shape.size == @lists.size_of(list)
+      and shape.size == @lists.length_of(list)
       and shape.first_child == empty_shape
   }
 }
@@ -158,10 +159,10 @@ spec fn Tree.awaits_lists(self, new_names: [NameId?]) -> Bool {
     and finds_children(@shapes, @later_children, @seed)
     and has_no_twins(@shapes)
     and (every id in 1..@shapes.size {
-      renamed(new_names, @key(id, @width(id) - 1)) == Int(@shapes[id].name)
+      renamed(new_names, @name_id(id, @width(id) - 1)) == Int(@shapes[id].name)
     })
     and (every id in 0..@shapes.size {
-      every slot in 0..@width(id) { renamed(new_names, @key(id, slot)) >= 0 }
+      every slot in 0..@width(id) { renamed(new_names, @name_id(id, slot)) >= 0 }
     })
     and every name in 0..new_names.size { renamed(new_names, name) < @names.count() }
 }
@@ -214,6 +215,8 @@ spec fn same_but_for_lists(a: [Shape], b: [Shape]) -> Bool {
 spec fn Tree.is_renamed(self, id: Int, before: Tree, new_names: [NameId?]) -> Bool {
   0 <= id < @shapes.size
     and Int(@shapes[id].list) < @lists.count()
-    and @width(id) <= @lists.size_of(Int(@shapes[id].list))
-    and every slot in 0..@width(id) { @key(id, slot) == renamed(new_names, before.key(id, slot)) }
+    and @width(id) <= @lists.length_of(Int(@shapes[id].list))
+    and every slot in 0..@width(id) {
+      @name_id(id, slot) == renamed(new_names, before.name_id(id, slot))
+    }
 }
