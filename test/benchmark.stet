@@ -1,7 +1,9 @@
 // Times the heap on large scripts, and panics if one gets a wrong answer or leaves too much behind.
 // With a scenario's name as its argument it runs just that one, to show its peak memory.
 import shapes { Object, ObjectHeap, Site, Traced, Tracer }
+import ./support/checks { expect_that }
 
+// The times depend on the size of a value, so this has a small type of its own.
 type Value = number(Int) | object(Object)
 
 Value is Traced {
@@ -23,10 +25,6 @@ table Scenario    | count: Int | unit: Str {
   one_wide_object | 2_000_000  | "property, added and read"
   late_survivor   | 2_000_000  | "shape, made and then collected"
   live_heap       | 2_000_000  | "live object, made and traced 10 times"
-}
-
-fn expect_that(holds: Bool) {
-  if not holds { panic("a scenario got a wrong answer") }
 }
 
 fn number(value: read Value?) -> Int {
@@ -51,7 +49,7 @@ fn read_points(edit heap: ObjectHeap<Value>, count: Int, is_cached: Bool) {
     }
   }
 
-  expect_that(sum == count / 1000 * 499_500)
+  expect_that(sum == count / 1000 * 499_500, "each point's own value")
 }
 
 // Reads the same property of 1000 points in turn, which all inherit it from six links up.
@@ -77,7 +75,7 @@ fn read_methods(edit heap: ObjectHeap<Value>, count: Int, is_cached: Bool) {
     }
   }
 
-  expect_that(sum == count)
+  expect_that(sum == count, "the inherited value from each read")
 }
 
 fn short_lived(edit heap: ObjectHeap<Value>, count: Int) {
@@ -88,7 +86,7 @@ fn short_lived(edit heap: ObjectHeap<Value>, count: Int) {
     if heap.should_collect() { heap.collect([]) }
   }
 
-  expect_that(heap.stats().shapes <= 4)
+  expect_that(heap.stats().shapes <= 4, "the points to share their shapes")
 }
 
 fn endless_names(edit heap: ObjectHeap<Value>, count: Int) {
@@ -101,7 +99,8 @@ fn endless_names(edit heap: ObjectHeap<Value>, count: Int) {
   }
 
   heap.collect([:object(kept)])
-  expect_that(number(heap.get(kept, "y")) == 7 and heap.stats().layout_bytes < 300)
+  expect_that(number(heap.get(kept, "y")) == 7, "the kept point's value")
+  expect_that(heap.stats().layout_bytes < 300, "under 300 layout bytes")
 }
 
 // Uses one object as a cache that forgets its oldest entry, which changes the whole of its shape.
@@ -109,7 +108,10 @@ fn sliding_window(edit heap: ObjectHeap<Value>, count: Int, width: Int) {
   cache = heap.new_object()
   for n in 0..count {
     if n >= width {
-      expect_that(heap.remove(cache, "key{n - width}") == Value.number(n - width))
+      expect_that(
+        heap.remove(cache, "key{n - width}") == Value.number(n - width),
+        "the oldest value",
+      )
     }
 
     heap.set(cache, "key{n}", :number(n))
@@ -117,7 +119,8 @@ fn sliding_window(edit heap: ObjectHeap<Value>, count: Int, width: Int) {
   }
 
   heap.collect([:object(cache)])
-  expect_that(heap.stats().list_entries == width and heap.stats().layout_bytes < 100 * width)
+  expect_that(heap.stats().list_entries == width, "an entry for each name in the window")
+  expect_that(heap.stats().layout_bytes < 100 * width, "under 100 layout bytes for each name")
 }
 
 // Each name would start a new branch, with a copy of a long list, if it were given a shape.
@@ -126,12 +129,13 @@ fn wide_branches(edit heap: ObjectHeap<Value>, count: Int) {
   for n in 0..1000 { heap.set(wide, "kept{n}", :number(n)) }
   for n in 0..count {
     heap.set(wide, "key{n}", :number(n))
-    expect_that(heap.remove(wide, "key{n}") == Value.number(n))
+    expect_that(heap.remove(wide, "key{n}") == Value.number(n), "the newest value")
     if heap.should_collect() { heap.collect([:object(wide)]) }
   }
 
   heap.collect([:object(wide)])
-  expect_that(heap.stats().list_entries == 1000 and number(heap.get(wide, "kept999")) == 999)
+  expect_that(heap.stats().list_entries == 1000, "an entry for each kept name")
+  expect_that(number(heap.get(wide, "kept999")) == 999, "the last kept name's value")
 }
 
 fn one_wide_object(edit heap: ObjectHeap<Value>, count: Int) {
@@ -141,8 +145,11 @@ fn one_wide_object(edit heap: ObjectHeap<Value>, count: Int) {
     if heap.should_collect() { heap.collect([:object(wide)]) }
   }
 
-  for n in 0..count { expect_that(number(heap.get(wide, "key{n}")) == n) }
-  expect_that(heap.stats().lists == 1)
+  for n in 0..count {
+    expect_that(number(heap.get(wide, "key{n}")) == n, "each name's own value")
+  }
+
+  expect_that(heap.stats().lists == 1, "one list")
 }
 
 // The host doesn't collect until the end, when only the newest shape is needed.
@@ -150,7 +157,8 @@ fn late_survivor(edit heap: ObjectHeap<Value>, count: Int) {
   for n in 0..count { heap.set(heap.new_object(), "key{n}", :number(n)) }
   kept = new_point(edit heap, 7)
   heap.collect([:object(kept)])
-  expect_that(number(heap.get(kept, "y")) == 7 and heap.stats().layout_bytes < 300)
+  expect_that(number(heap.get(kept, "y")) == 7, "the kept point's value")
+  expect_that(heap.stats().layout_bytes < 300, "under 300 layout bytes")
 }
 
 fn live_heap(edit heap: ObjectHeap<Value>, count: Int) {
@@ -163,7 +171,7 @@ fn live_heap(edit heap: ObjectHeap<Value>, count: Int) {
   }
 
   for _ in 0..10 { heap.collect([head]) }
-  expect_that(heap.stats().objects == count)
+  expect_that(heap.stats().objects == count, "every link to survive")
 }
 
 fn run(scenario: Scenario) {

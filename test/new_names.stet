@@ -1,31 +1,8 @@
 // Times scripts that keep adding names, and panics if one gets a wrong answer or is too slow.
 // test/javascript.sh runs this as JavaScript too, where some steps cost more than they do natively.
-import shapes { Object, ObjectHeap, Site, Stats, Traced, Tracer }
-
-type Value = number(Int) | object(Object)
-
-Value is Traced {
-  fn trace(self, edit tracer: Tracer) {
-    if self is :object(object) { tracer.keep(object) }
-  }
-}
-
-fn expect_that(holds: Bool, what: Str) {
-  if not holds { panic("expected {what}") }
-}
-
-// A heap whose only root is one object.
-type Host { heap: ObjectHeap<Value>, root: Object }
-
-fn Host.new() -> Host {
-  var heap = ObjectHeap<Value>.new(u64(Random.below(Int.max_value())))
-  root = heap.new_object()
-  Host { heap, root }
-}
-
-fn Host.follow_advice(edit self) {
-  if @heap.should_collect() { @heap.collect([:object(@root)]) }
-}
+import shapes { Object, Site, Stats }
+import ./support/checks { expect_that }
+import ./support/host { Host, Value }
 
 // What each of the root's properties holds. A record is a new object with one property.
 type Item = number | record_by_name | record_by_site
@@ -33,7 +10,7 @@ type Item = number | record_by_name | record_by_site
 fn build_index(item: Item) {
   count = 300_000
   start = Clock.monotonic()
-  var host = Host.new(), id = Site("id")
+  var host = Host.new(:full), id = Site("id")
   for n in 0..count {
     var value = Value.number(n)
     if item is not :number {
@@ -63,10 +40,10 @@ fn build_index(item: Item) {
 
 // A decoder might drop a byte order mark, or stop at a NUL.
 fn list_odd_names() {
-  var host = Host.new()
+  var host = Host.new(:full)
   names: List<Text> = ["", "é", "😀", "e\u{301}", "\u{feff}", "\u{feff}é", "\u{0}", "\u{fffd}"]
   for n, name in names { host.heap.set(host.root, name, :number(n)) }
-  host.heap.collect([:object(host.root)])
+  host.collect()
   expect_that(host.heap.names(host.root) == names, "each name as it was spelled")
   for n, name in names {
     var site = Site(name)
@@ -89,25 +66,28 @@ type Call =
   | new_object_with
 
 // The heir is narrow, and inherits "id" from an object other than the root.
-fn Host.make_call(edit self, call: Call, heir: Object, name: Str) {
+fn make_call(edit host: Host, call: Call, heir: Object, name: Str) {
   var site = Site(name), id = Site("id")
   match call {
-    :get => expect_that(@heap.get(@root, name) is not none, "a value")
-    :get_cached => expect_that(@heap.get_cached(@root, edit site) is not none, "a value")
-    :replace => @heap.set(@root, name, :number(1))
-    :replace_cached => @heap.set_cached(@root, edit site, :number(1))
-    :remove => expect_that(@heap.remove(@root, name) is not none, "a value")
-    :names => expect_that(@heap.names(heir) == ["own"], "one name")
-    :get_inherited => expect_that(@heap.get_inherited(heir, "id") is not none, "a value")
+    :get => expect_that(host.heap.get(host.root, name) is not none, "a value")
+    :get_cached => expect_that(host.heap.get_cached(host.root, edit site) is not none, "a value")
+    :replace => host.heap.set(host.root, name, :number(1))
+    :replace_cached => host.heap.set_cached(host.root, edit site, :number(1))
+    :remove => expect_that(host.heap.remove(host.root, name) is not none, "a value")
+    :names => expect_that(host.heap.names(heir) == ["own"], "one name")
+    :get_inherited => expect_that(host.heap.get_inherited(heir, "id") is not none, "a value")
     :get_inherited_cached => {
-      expect_that(@heap.get_inherited_cached(heir, edit id) is not none, "a value")
-      expect_that(@heap.get_inherited_cached(heir, edit site) is none, "no value")
+      expect_that(host.heap.get_inherited_cached(heir, edit id) is not none, "a value")
+      expect_that(host.heap.get_inherited_cached(heir, edit site) is none, "no value")
     }
-    :inherited_names => expect_that(@heap.inherited_names(heir) == ["own", "id"], "two names")
-    :hold_shape => @heap.release(@heap.hold_shape(heir))
+    :inherited_names => expect_that(host.heap.inherited_names(heir) == ["own", "id"], "two names")
+    :hold_shape => host.heap.release(host.heap.hold_shape(heir))
     :new_object_with => {
-      handle = @heap.hold_shape(heir)
-      expect_that(@heap.has_shape(@heap.new_object_with(handle, [:number(1)]), handle), "its shape")
+      handle = host.heap.hold_shape(heir)
+      expect_that(
+        host.heap.has_shape(host.heap.new_object_with(handle, [:number(1)]), handle),
+        "its shape",
+      )
     }
   }
 }
@@ -115,7 +95,7 @@ fn Host.make_call(edit self, call: Call, heir: Object, name: Str) {
 // Gives a heap this many names and handles. Then returns, for each kind of call, the time that it
 // takes to add a batch of names and make that call after each.
 fn time_calls(size: Int) -> List<Duration> {
-  var host = Host.new()
+  var host = Host.new(:full)
   class = host.heap.new_object()
   heir = host.heap.new_object(prototype: class)
   host.heap.set(class, "id", :number(0))
@@ -133,7 +113,7 @@ fn time_calls(size: Int) -> List<Duration> {
       for n in 0..500 {
         name = "{batch} {at} {n}"
         host.heap.set(host.root, name, :number(0))
-        host.make_call(call, heir, name)
+        make_call(edit host, call, heir, name)
         host.follow_advice()
       }
 
