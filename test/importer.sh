@@ -28,9 +28,10 @@ try_example() {
 }
 
 try_example 1 '["x"] needs 2 shapes'
-try_example 2 "woof
+try_example 2 'at most 21 pages piled up'
+try_example 3 '["x", "y"]
+0 names are left'
+try_example 4 "woof
 yip
 an object can't inherit from itself"
-try_example 3 '20 names are left'
-try_example 4 '["x", "y"]
-0 names are left'
+try_example 5 '20 names are left'
