@@ -76,6 +76,12 @@ pub fn collect_without_roots(edit heap: ObjectHeap<Value>) {
 
   proof value_is_traced_plainly()
   heap.collect([])
+
+  // The survivors are in every closed set, and with no roots the empty one is closed.
+  spec nothing = List<Object>()
+  prove every object: Object {
+    if heap.is_live(object) { nothing.has(object) }
+  }
 }
 
 // A collection never takes a handle from a live owner or from the host, and never leaves one behind
