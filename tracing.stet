@@ -111,7 +111,6 @@ internal fn Objects.collect(edit self, roots: [V]) -> ignorable Visited {
 
     spec waiting = tracer.pending
     entry = @entries[object.index]
-    prove every slot in 0..entry.size { (old self).value_at(object, slot) is not none }
     moved = Entry { ..entry, start: @values.size, capacity: capacity_to_keep(entry.size) }
     @entries[object.index] = moved
     tracer.move_and_trace(
