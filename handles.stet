@@ -21,9 +21,11 @@ pub type Handles {
 // The origin picks the first number, so that one heap's handles don't fit another's.
 internal fn Handles.new(origin: u64) -> Handles { Handles { next_number: Int(origin >> 2) } }
 
-internal fn Handles.count(self) -> Size { @shapes.size }
+// Both counts are read each time that a host asks whether to collect, and JavaScript shows a call's
+// cost there.
+internal inline fn Handles.count(self) -> Size { @shapes.size }
 
-internal fn Handles.owned_count(self) -> Size { @owners.size }
+internal inline fn Handles.owned_count(self) -> Size { @owners.size }
 
 internal fn Handles.has(self, handle: ShapeHandle) -> Bool { @shapes.has(handle.number) }
 
